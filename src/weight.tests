@@ -1,0 +1,29 @@
+test "a weight prints in lowest terms" {
+  expect "{Weight(6, 8)} {Weight(0, 5)} {Weight(7, 7)}" == "3/4 0 1"
+  expect Weight.from_parts(6, 2).fraction() == (1, 4)
+  expect Weight(6, 8).to_float() == 0.75
+}
+
+test "a fraction that isn't on the dial is refused" {
+  (numerator, denominator) = each((-1, 2), (3, 2), (0, 0), (1, 0), (-1, -2), (Int.min_value(), 1))
+  expect Weight(numerator, denominator) fails InvalidWeight { .. }
+}
+
+test "weights compare as their fractions do" {
+  (b, d) = (each(1..=6), each(1..=6))
+  for a in 0..=b {
+    for c in 0..=d {
+      expect Weight(a, b).is_below(Weight(c, d)) == (a * d < c * b)
+      expect (Weight(a, b) == Weight(c, d)) == (a * d == c * b)
+    }
+  }
+}
+
+test "weights that a float can't tell apart still differ" {
+  most = u64.max_value()
+  lower = Weight.from_parts(most - 1, most - 2)
+  higher = Weight.from_parts(most, most - 1)
+  expect lower.to_float() == higher.to_float()
+  expect lower.is_below(higher) and lower != higher
+  expect "{higher}" == "18446744073709551614/36893488147419103229"
+}
