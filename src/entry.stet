@@ -1,0 +1,40 @@
+// An item's scores, and how two items compare as the weight changes.
+import u128
+import ./weight { Weight }
+
+// The item at this index of the input.
+pub data Entry { index: Size, first: Int, second: Int }
+
+// The blended score, times the weight's denominator.
+pub spec fn Entry.blend(self, weight: Weight) -> Int {
+  weight.first_parts() * @first + weight.second_parts() * @second
+}
+
+// Whether this entry has the higher blend. A blend can overflow an i128, so this weighs the lead in
+// one score against the deficit in the other.
+pub fn Entry.outscores(self, other: Entry, weight: Weight) -> Bool {
+  claim result == (@blend(weight) > other.blend(weight))
+
+  first_gap = u128.mul_wide(weight.first_parts(), distance(@first, other.first))
+  second_gap = u128.mul_wide(weight.second_parts(), distance(@second, other.second))
+  match (@first > other.first, @second > other.second) {
+    (true, true) => true
+    (true, false) => first_gap > second_gap
+    (false, true) => second_gap > first_gap
+    (false, false) => false
+  }
+}
+
+// The weight at which this entry is caught by one that is gaining on it, if that's from 0 to 1.
+pub fn Entry.caught_by(self, chaser: Entry) -> Weight? {
+  claim if result is some(weight) { @blend(weight) == chaser.blend(weight) }
+
+  if @first < chaser.first or @second > chaser.second { return none }
+  if @first == chaser.first and @second == chaser.second { return none }
+  Weight.from_parts(distance(chaser.second, @second), distance(@first, chaser.first))
+}
+
+// How fast the blend rises with the weight.
+pub fn Entry.slope(self) -> i128 { i128(@second) - i128(@first) }
+
+fn distance(a: Int, b: Int) -> u64 { u64(i128(max(a, b)) - i128(min(a, b))) }
