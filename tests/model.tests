@@ -1,0 +1,83 @@
+// A slow, plain model, which tries every pair and sorts at every weight. It works in big integers,
+// and uses none of the package's arithmetic.
+import big { Integer }
+import rankdial { Ranking, Weight }
+
+pub data Scores { first: Int, second: Int }
+pub data Fraction { numerator: i128, denominator: i128 }
+
+// With so few values, most lists have identical items, and crossings that coincide.
+pub type SmallScore = Int where -3 <= it <= 3
+pub type Twelfths = Int where 0 <= it <= 12
+
+pub const zero = Fraction { numerator: 0, denominator: 1 }
+pub const one = Fraction { numerator: 1, denominator: 1 }
+
+pub fn scores(pairs: [(Int, Int)]) -> List<Scores> {
+  pairs.map(((first, second)) => Scores { first, second })
+}
+
+// The model is too slow for long lists.
+pub fn few_scores(pairs: [(SmallScore, SmallScore)]) -> List<Scores> {
+  pairs.first_items(14).map(((first, second)) => Scores { first, second })
+}
+
+pub fn range_of(a: Twelfths, b: Twelfths) -> (Fraction, Fraction) {
+  (
+    Fraction { numerator: min(a, b), denominator: 12 },
+    Fraction { numerator: max(a, b), denominator: 12 },
+  )
+}
+
+// The package's answer, to compare with the model's.
+pub fn real_ranking(items: [Scores], from: Fraction = zero, to: Fraction = one) -> Ranking {
+  rankdial.rank(items, item => item.first, item => item.second, from.weight(), to.weight())
+}
+
+pub fn Fraction.weight(self) -> Weight {
+  Weight.from_parts(u64(@denominator - @numerator), u64(@numerator))
+}
+
+fn times(a: i128, b: i128) -> Integer { Integer.from_i128(a).mul(Integer.from_i128(b)) }
+
+pub fn Fraction.compare(self, other: Fraction) -> Int {
+  times(@numerator, other.denominator).compare(times(other.numerator, @denominator))
+}
+
+pub fn blend(item: Scores, at: Fraction) -> Integer {
+  times(at.denominator - at.numerator, item.first).add(times(at.numerator, item.second))
+}
+
+pub fn order_at(items: [Scores], at: Fraction) -> List<Size> {
+  highest_first(items.map(item => blend(item, at)))
+}
+
+// The order at 2^-200 below or above a weight, which is nearer than any other crossing can be.
+pub fn order_beside(items: [Scores], at: Fraction, direction: Int) -> List<Size> {
+  highest_first(items.map(item => {
+    nudge = times(at.denominator * direction, i128(item.second) - item.first)
+    blend(item, at).shl(200).add(nudge)
+  }))
+}
+
+fn highest_first(blends: [Integer]) -> List<Size> {
+  var order = List.filled_by(blends.size, index => Size(index))
+  order.sort_with((a, b) => blends[a].compare(blends[b]) > 0)
+  order
+}
+
+// Solves for the weight at which each pair ties, and keeps those in the range, once each.
+pub fn crossing_weights(items: [Scores], from: Fraction, to: Fraction) -> List<Fraction> {
+  var found = List<Fraction>()
+  for a in items {
+    for b in items {
+      numerator = i128(a.first) - b.first
+      at = Fraction { numerator, denominator: numerator - (i128(a.second) - b.second) }
+      if at.denominator <= 0 or at.compare(from) < 0 or at.compare(to) > 0 { continue }
+      if not found.any(other => other.compare(at) == 0) { found.push(at) }
+    }
+  }
+
+  found.sort_with((a, b) => a.compare(b) < 0)
+  found
+}
