@@ -6,19 +6,14 @@
 pub module
 
 import ./src/entry { Entry }
-import ./src/sweep { Turn }
+import ./src/timeline { Timeline }
 import ./src/weight as weights
 
 pub type Weight = weights.Weight
 pub type InvalidWeight = weights.InvalidWeight
 
-// The order of some items at every weight from `from` to `to`, including both.
-pub type Ranking {
-  pub readonly from: Weight,
-  pub readonly to: Weight,
-  first_order: List<Entry>,
-  turns: List<Turn>,
-}
+// The order of some items at every weight in a range.
+pub type Ranking { timeline: Timeline }
 
 // Everything that happens at one weight. The ties are listed from the top of the ranking down.
 pub data Crossing { weight: Weight, ties: List<Tie> }
@@ -33,7 +28,16 @@ BackwardRange is Shown {
   fn text(self) -> Text { "the range of weights from {@from} to {@to} runs backward" }
 }
 
-// Ranks items over a range of weights. Each score function is called once for each item.
+pub data OutsideRange { weight: Weight, from: Weight, to: Weight }
+
+OutsideRange is Shown {
+  fn text(self) -> Text {
+    "the ranking covers weights from {@from} to {@to}, and not {@weight}"
+  }
+}
+
+// Ranks items at every weight from `from` to `to`, including both. Each score function is called
+// once for each item.
 pub fn rank<Item>(
   items: [Item],
   first: fn(Item) -> Int,
@@ -43,21 +47,28 @@ pub fn rank<Item>(
 ) -> Ranking fails BackwardRange {
   if to.is_below(from) { fail BackwardRange { from, to } }
 
-  var order = List<Entry>()
+  var entries = List<Entry>()
   for index, item in items {
-    order.push(Entry { index, first: first(item), second: second(item) })
+    entries.push(Entry { index, first: first(item), second: second(item) })
   }
 
-  sweep.sort_on_arrival(edit order, from)
-  Ranking { from, to, turns: sweep.find_turns(order, to), first_order: order }
+  Ranking { timeline: Timeline(entries, from, to) }
+}
+
+// Returns every item's index, from the best item at this weight to the worst.
+pub fn Ranking.order_at(self, weight: Weight) -> List<Size> fails OutsideRange {
+  (from, to) = (@timeline.from, @timeline.to)
+  if weight.is_below(from) or to.is_below(weight) { fail OutsideRange { weight, from, to } }
+
+  @timeline.order_at(weight).map(entry => entry.index)
 }
 
 // Returns each weight at which items with different scores tie, from the lowest to the highest.
 pub fn Ranking.crossings(self) -> List<Crossing> {
-  var crossings = List<Crossing>(), order = copy @first_order
-  for turn in @turns {
+  var crossings = List<Crossing>(), order = copy @timeline.first_order
+  for turn in @timeline.turns {
     tie = describe_tie(order[turn.start..turn.end], turn.start)
-    order[turn.start..turn.end].reverse()
+    turn.apply(edit order)
     if edit crossings.last() is some(crossing) and crossing.weight == turn.weight {
       crossing.ties.push(tie)
     } else {

@@ -10,6 +10,8 @@ import ./weight { Weight }
 // order has to put them back, as it does for any tie.
 pub data Turn { weight: Weight, start: Size, end: Size }
 
+pub fn Turn.apply(self, edit order: List<Entry>) { order[@start..@end].reverse() }
+
 // Sorts entries as they stand just below a weight, so that a tie at that weight is still to come.
 pub fn sort_on_arrival(edit entries: List<Entry>, weight: Weight) {
   entries.sort_with((a, b) => {
@@ -23,7 +25,7 @@ pub fn find_turns(take order: List<Entry>, to: Weight) -> List<Turn> {
   schedule(edit meetings, order, 0, order.size)
   while meetings.soonest() is some(meeting) and not to.is_below(meeting.weight) {
     turn = tie_around(order, meeting.place, meeting.weight)
-    order[turn.start..turn.end].reverse()
+    turn.apply(edit order)
     schedule(edit meetings, order, turn.start, turn.end)
     turns.push(turn)
   }
@@ -40,8 +42,14 @@ fn schedule(edit meetings: Agenda, order: [Entry], start: Size, end: Size) {
 
 // Finds all the items that tie with the one in a place.
 fn tie_around(order: [Entry], place: Size, weight: Weight) -> Turn {
-  var start = place, end: Size = place + 1
+  var start = place
   while start > 0 and not order[start - 1].outscores(order[place], weight) { start -= 1 }
+  Turn { weight, start, end: end_of_tie(order, place, weight) }
+}
+
+// Returns the first place after this one whose blend is lower, or else the number of places.
+pub fn end_of_tie(order: [Entry], place: Size, weight: Weight) -> Size {
+  var end: Size = place + 1
   while end < order.size and not order[place].outscores(order[end], weight) { end += 1 }
-  Turn { weight, start, end }
+  end
 }

@@ -81,3 +81,20 @@ pub fn crossing_weights(items: [Scores], from: Fraction, to: Fraction) -> List<F
   found.sort_with((a, b) => a.compare(b) < 0)
   found
 }
+
+// The ends of the range, every crossing, and one weight between each of those and the next. The
+// order is the same all through a gap, so these show every order that there is.
+pub fn telling_weights(items: [Scores], from: Fraction, to: Fraction) -> List<Fraction> {
+  var weights: List<Fraction> = [from], last = from
+  for next in crossing_weights(items, from, to) + [to] {
+    weights.push(Fraction {
+      numerator: last.numerator + next.numerator,
+      denominator: last.denominator + next.denominator,
+    })
+
+    weights.push(next)
+    last = next
+  }
+
+  weights
+}
