@@ -6,21 +6,20 @@
 pub module
 
 import ./src/entry { Entry }
+import ./src/ties
 import ./src/timeline { Timeline }
+import ./src/top
 import ./src/weight as weights
 
 pub type Weight = weights.Weight
 pub type InvalidWeight = weights.InvalidWeight
+pub type Crossing = ties.Crossing
+pub type Tie = ties.Tie
+pub type Range = top.Range
+pub type Stay = top.Stay
 
 // The order of some items at every weight in a range.
 pub type Ranking { timeline: Timeline }
-
-// Everything that happens at one weight. The ties are listed from the top of the ranking down.
-pub data Crossing { weight: Weight, ties: List<Tie> }
-
-// All the items that share a blend at a crossing. They fill the places that start at `place`, where
-// 0 is the top. `before` is their order at lower weights, and `after` at higher ones.
-pub data Tie { place: Size, before: List<Size>, after: List<Size> }
 
 pub data BackwardRange { from: Weight, to: Weight }
 
@@ -64,25 +63,16 @@ pub fn Ranking.order_at(self, weight: Weight) -> List<Size> fails OutsideRange {
 }
 
 // Returns each weight at which items with different scores tie, from the lowest to the highest.
-pub fn Ranking.crossings(self) -> List<Crossing> {
-  var crossings = List<Crossing>(), order = copy @timeline.first_order
-  for turn in @timeline.turns {
-    tie = describe_tie(order[turn.start..turn.end], turn.start)
-    turn.apply(edit order)
-    if edit crossings.last() is some(crossing) and crossing.weight == turn.weight {
-      crossing.ties.push(tie)
-    } else {
-      crossings.push(Crossing { weight: turn.weight, ties: [tie] })
-    }
-  }
+pub fn Ranking.crossings(self) -> List<Crossing> { ties.find_crossings(@timeline) }
 
-  crossings
+// Returns, at each item's index, the ranges in which it's among the best `count` items. They go
+// from low weights to high, and no two of them could be joined.
+pub fn Ranking.top_ranges(self, count: Size) -> List<List<Range>> {
+  var ranges = List.filled(@timeline.first_order.size, List<Range>())
+  for stay in top.find_stays(@timeline, count) { ranges[stay.item].push(stay.range) }
+  ranges
 }
 
-fn describe_tie(tied: [Entry], place: Size) -> Tie {
-  Tie {
-    place,
-    before: tied.sorted_by(entry => (entry.slope(), entry.index)).map(entry => entry.index),
-    after: tied.sorted_by(entry => (-entry.slope(), entry.index)).map(entry => entry.index),
-  }
-}
+// Returns each item that ever comes first, with the range in which it does, from low weights to
+// high.
+pub fn Ranking.leaders(self) -> List<Stay> { top.find_stays(@timeline, 1) }

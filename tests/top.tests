@@ -1,0 +1,85 @@
+import rankdial { Range }
+import ./model { Fraction, Scores, SmallScore, Twelfths, real_ranking, scores }
+
+fn shown(ranges: [List<Range>]) -> List<Text> {
+  ranges.map(of_item => of_item.map(range => "{range}").join(" "))
+}
+
+test "the lead passes from item to item, and the earlier one has it at a crossing" {
+  leaders = real_ranking(scores([(0, 9), (7, 7), (9, 0), (1, 1)])).leaders()
+  expect leaders.map(stay => "{stay.item} {stay.range}")
+    == ["2 [0, 2/9)", "1 [2/9, 7/9)", "0 [7/9, 1]"]
+}
+
+test "an item can leave the top two and come back" {
+  ranking = real_ranking(scores([(5, 5), (12, 0), (0, 12)]))
+  expect shown(ranking.top_ranges(2)) == ["[0, 5/12] [7/12, 1]", "[0, 7/12)", "(5/12, 1]"]
+}
+
+test "an item can lead at just one weight" {
+  ranking = real_ranking(scores([(2, 2), (4, 0), (0, 4)]))
+  expect shown(ranking.top_ranges(1)) == ["[1/2, 1/2]", "[0, 1/2)", "(1/2, 1]"]
+}
+
+test "an item can drop out at just one weight" {
+  ranking = real_ranking(scores([(4, 0), (0, 4), (2, 2)]))
+  expect shown(ranking.top_ranges(2)) == ["[0, 1/2]", "[1/2, 1]", "[0, 1/2) (1/2, 1]"]
+}
+
+test "nobody is in the top 0, and everybody is in a top that has room for all" {
+  ranking = real_ranking(scores([(1, 0), (0, 1)]))
+  expect shown(ranking.top_ranges(0)) == ["", ""]
+  expect shown(ranking.top_ranges(each(2, 3, 1 << 56))) == ["[0, 1]", "[0, 1]"]
+  expect real_ranking([]).leaders().is_empty()
+}
+
+fn check_ranges(items: [Scores], from: Fraction, to: Fraction) {
+  ranking = real_ranking(items, from, to)
+  orders =
+    model.telling_weights(items, from, to).map(at => (at.weight(), model.order_at(items, at)))
+  ends = (model.crossing_weights(items, from, to) + [from, to]).map(at => at.weight())
+  for count in 1..=items.size {
+    top_ranges = ranking.top_ranges(count)
+    expect top_ranges.size == items.size
+    for item, ranges in top_ranges {
+      check_tidy(ranges)
+      expect ranges.all(range => ends.has(range.from) and ends.has(range.to))
+      for (weight, order) in orders {
+        expect ranges.any(range => range.has(weight)) == order[..count].has(item)
+      }
+    }
+  }
+
+  leaders = ranking.leaders()
+  expect Set.of(leaders.map(stay => stay.item)).size == leaders.size
+  for at in 1..leaders.size { expect leaders[at - 1].range.to == leaders[at].range.from }
+  for (weight, order) in orders {
+    leading = leaders.filter(stay => stay.range.has(weight)).map(stay => stay.item)
+    expect leading == order.first_items(1)
+  }
+}
+
+// No range is empty, and there's a gap after each.
+fn check_tidy(ranges: [Range]) {
+  for at, range in ranges {
+    expect range.from.is_below(range.to) or range.has(range.from)
+    if ranges.get(at + 1) is some(next) {
+      is_pinhole = range.to == next.from and not range.includes_to and not next.includes_from
+      expect range.to.is_below(next.from) or is_pinhole
+    }
+  }
+}
+
+test "the ranges match the model" (pairs: [(SmallScore, SmallScore)], a: Twelfths, b: Twelfths) {
+  (from, to) = model.range_of(a, b)
+  check_ranges(model.few_scores(pairs), from, to)
+}
+
+test "the ranges match the model for every three items with scores from 0 to 2" {
+  (a, b) = each((0, 12), (0, 6), (6, 12), (4, 8), (6, 6))
+  (from, to) = model.range_of(a, b)
+  grid = List.filled_by(9, cell => Scores { first: cell / 3, second: cell % 3 })
+  for pick in 0..9 * 9 * 9 {
+    check_ranges([grid[pick / 81], grid[pick / 9 % 9], grid[pick % 9]], from, to)
+  }
+}
