@@ -2,11 +2,14 @@
 import u128
 import ./weight { Weight }
 
+part lemmas/entry
+
 // The item at this index of the input.
 pub data Entry { index: Size, first: Int, second: Int }
 
 // The blended score, times the weight's denominator.
 pub spec fn Entry.blend(self, weight: Weight) -> Int {
+  opaque
   weight.first_parts() * @first + weight.second_parts() * @second
 }
 
@@ -28,6 +31,7 @@ pub fn Entry.outscores(self, other: Entry, weight: Weight) -> Bool {
 // The weight at which this entry is caught by one that is gaining on it, if that's from 0 to 1.
 pub fn Entry.caught_by(self, chaser: Entry) -> Weight? {
   claim if result is some(weight) { @blend(weight) == chaser.blend(weight) }
+  claim @is_caught_at(chaser, result)
 
   if @first < chaser.first or @second > chaser.second { return none }
   if @first == chaser.first and @second == chaser.second { return none }
@@ -38,3 +42,9 @@ pub fn Entry.caught_by(self, chaser: Entry) -> Weight? {
 pub fn Entry.slope(self) -> i128 { i128(@second) - i128(@first) }
 
 fn distance(a: Int, b: Int) -> u64 { u64(i128(max(a, b)) - i128(min(a, b))) }
+
+pub spec fn Entry.is_caught_at(self, chaser: Entry, due: Weight?) -> Bool {
+  (lead, deficit) = (@first - chaser.first, chaser.second - @second)
+  weight = due else return lead < 0 or deficit < 0 or (lead == 0 and deficit == 0)
+  weight.first_parts() == deficit and weight.second_parts() == lead
+}

@@ -1,55 +1,143 @@
 // Turns the dial from one meeting of neighbors to the next.
 import ./agenda { Agenda }
-import ./entry { Entry }
-import ./weight { Weight }
+import ./entry { Entry, leads_until_caught }
+import ./weight { Weight, at_most_is_transitive }
+
+part lemmas/sweep
 
 // The items in places start..end tie at this weight, and leave it in the opposite order. Reversing
 // them at once takes one step, where swapping each pair would take a step for every pair.
 //
 // That also flips items with identical scores. They're always side by side, so whatever reports an
 // order has to put them back, as it does for any tie.
-pub data Turn { weight: Weight, start: Size, end: Size }
+pub data Turn { weight: Weight, start: Size, end: Size } where start < end
 
-pub fn Turn.apply(self, edit order: List<Entry>) { order[@start..@end].reverse() }
+pub fn Turn.apply(self, edit order: List<Entry>) {
+  require @end <= order.size
+  claim order.size == old order.size
+  claim order == turned(old order, self)
+
+  order[@start..@end].reverse()
+}
 
 // Sorts entries as they stand just below a weight, so that a tie at that weight is still to come.
 pub fn sort_on_arrival(edit entries: List<Entry>, weight: Weight) {
+  claim is_permutation(entries, old entries) and is_ranked(entries, weight)
+
   entries.sort_with((a, b) => {
     a.outscores(b, weight) or (not b.outscores(a, weight) and a.slope() < b.slope())
   })
 }
 
-// Returns every turn from the given order up to and including a weight, by weight and then place.
-pub fn find_turns(take order: List<Entry>, to: Weight) -> List<Turn> {
-  var turns = List<Turn>(), meetings = Agenda(order.size)
+// Returns every turn from one weight to another, including both, by weight and then by place.
+pub fn find_turns(first_order: [Entry], from: Weight, to: Weight) -> List<Turn> {
+  proved require from.at_most(to) and is_ranked(first_order, from)
+  claim is_sweep(first_order, from, result, to)
+
+  var order = copy first_order, turns = List<Turn>(), meetings = Agenda(order.size)
   schedule(edit meetings, order, 0, order.size)
   while meetings.soonest() is some(meeting) and not to.is_below(meeting.weight) {
+    invariant order.size == first_order.size and meetings.size == order.size
+    invariant order == replayed(first_order, turns)
+    invariant is_sweep(first_order, from, turns, reached(from, turns))
+    invariant reached(from, turns).at_most(to)
+    invariant every place in 0..order.size { is_scheduled(meetings, order, place) }
+
+    proof no_meeting_is_overdue(meetings, order, reached(from, turns), meeting.place)
+    proof holds_until_next_meeting(meetings, order, reached(from, turns), meeting.weight)
+    prove is_sweep(first_order, from, turns, meeting.weight)
     turn = tie_around(order, meeting.place, meeting.weight)
+    proof turning_a_tie_keeps_rank(order, turn)
+    proof sweep_grows(first_order, from, turns, turn)
     turn.apply(edit order)
     schedule(edit meetings, order, turn.start, turn.end)
     turns.push(turn)
   }
 
+  proof holds_until_next_meeting(meetings, order, reached(from, turns), to)
   turns
 }
 
 // Updates the meeting of each pair of neighbors that has an item in places start..end.
 fn schedule(edit meetings: Agenda, order: [Entry], start: Size, end: Size) {
+  require meetings.size == order.size
+  proved require every place in 0..order.size {
+    start - 1 <= place < min(end, order.size - 1) or is_scheduled(meetings, order, place)
+  }
+
+  claim meetings.size == order.size
+  claim every place in 0..order.size { is_scheduled(meetings, order, place) }
+
   for place in max(start - 1, 0)..min(end, order.size - 1) {
+    invariant meetings.size == order.size
+    invariant every other in 0..order.size {
+      place <= other < min(end, order.size - 1) or is_scheduled(meetings, order, other)
+    }
+
     meetings.set(place, order[place].caught_by(order[place + 1]))
   }
 }
 
 // Finds all the items that tie with the one in a place.
 fn tie_around(order: [Entry], place: Size, weight: Weight) -> Turn {
+  require place < order.size
+  proved require is_ranked(order, weight)
+  claim identical(result.weight, weight) and is_tie(order, result)
+
   var start = place
-  while start > 0 and not order[start - 1].outscores(order[place], weight) { start -= 1 }
+  while start > 0 and not order[start - 1].outscores(order[place], weight) {
+    invariant start <= place and order[start].blend(weight) == order[place].blend(weight)
+
+    start -= 1
+  }
+
   Turn { weight, start, end: end_of_tie(order, place, weight) }
 }
 
 // Returns the first place after this one whose blend is lower, or else the number of places.
 pub fn end_of_tie(order: [Entry], place: Size, weight: Weight) -> Size {
+  require place < order.size
+  claim place < result <= order.size
+  claim order[result - 1].blend(weight) >= order[place].blend(weight)
+  claim result == order.size or order[result].blend(weight) < order[place].blend(weight)
+
   var end: Size = place + 1
   while end < order.size and not order[place].outscores(order[end], weight) { end += 1 }
   end
+}
+
+// No entry has a higher blend than one above it.
+pub spec fn is_ranked(order: [Entry], weight: Weight) -> Bool {
+  every lower in 0..order.size {
+    every upper in 0..lower { order[upper].blend(weight) >= order[lower].blend(weight) }
+  }
+}
+
+// The turns are in order, and each order that they pass through is right at both ends of the gap in
+// which it stands.
+pub spec fn is_sweep(first_order: [Entry], from: Weight, turns: [Turn], to: Weight) -> Bool {
+  (order, since) = (replayed(first_order, turns), reached(from, turns))
+  since.at_most(to)
+    and is_ranked(order, since)
+    and is_ranked(order, to)
+    and if turns.last() is some(last) {
+      last.end <= first_order.size
+        and is_sweep(first_order, from, turns[..turns.size - 1], last.weight)
+    }
+}
+
+pub spec fn reached(from: Weight, turns: [Turn]) -> Weight { turns.last()?.weight else from }
+
+pub spec fn replayed(first_order: [Entry], turns: [Turn]) -> [Entry] {
+  claim result.size == first_order.size
+
+  last = turns.last() else return first_order
+  turned(replayed(first_order, turns[..turns.size - 1]), last)
+}
+
+pub spec fn turned(order: [Entry], turn: Turn) -> [Entry] {
+  claim result.size == order.size
+
+  if turn.end > order.size { return order }
+  order[..turn.start] + order[turn.start..turn.end].reversed() + order[turn.end..]
 }

@@ -19,8 +19,10 @@ pub type Timeline {
 data Snapshot { done: Size, order: List<Entry> }
 
 pub fn Timeline.new(take entries: List<Entry>, from: Weight, to: Weight) -> Timeline {
+  proved require from.at_most(to)
+
   sweep.sort_on_arrival(edit entries, from)
-  turns = sweep.find_turns(entries, to)
+  turns = sweep.find_turns(entries, from, to)
   snapshots = take_snapshots(entries, turns)
   Timeline { from, to, first_order: entries, turns, snapshots }
 }

@@ -1,0 +1,42 @@
+part of entry
+
+// Blends are straight lines, so the steeper of two never loses a lead as the weight rises.
+pub proof fn steeper_keeps_lead(a: Entry, b: Entry, low: Weight, high: Weight) {
+  require a.slope() >= b.slope(), low.at_most(high)
+  claim if a.blend(low) >= b.blend(low) { a.blend(high) >= b.blend(high) }
+  claim if a.blend(low) > b.blend(low) { a.blend(high) > b.blend(high) }
+
+  (low_lead, high_lead) = (a.blend(low) - b.blend(low), a.blend(high) - b.blend(high))
+  low_total = low.first_parts() + low.second_parts()
+  high_total = high.first_parts() + high.second_parts()
+  rise = high.second_parts() * low.first_parts() - low.second_parts() * high.first_parts()
+  prove high_lead * low_total - low_lead * high_total == (a.slope() - b.slope()) * rise
+  mul_nonnegative(a.slope() - b.slope(), rise)
+  scaling_keeps_order(low_lead, 0, high_total)
+  scaling_keeps_order(high_lead, 0, low_total)
+}
+
+// An entry that isn't behind now can't have been caught already, and isn't behind until it is.
+pub proof fn leads_until_caught(a: Entry, b: Entry, due: Weight?, now: Weight, later: Weight) {
+  require a.is_caught_at(b, due), a.blend(now) >= b.blend(now), now.at_most(later)
+  claim if due is some(weight) { now.at_most(weight) }
+  claim a.blend(later) >= b.blend(later) or (due is some(weight) and not later.at_most(weight))
+
+  if a.slope() >= b.slope() { steeper_keeps_lead(a, b, now, later) }
+}
+
+// An entry that isn't behind at two weights isn't behind at any weight between them.
+pub proof fn leads_between(a: Entry, b: Entry, low: Weight, middle: Weight, high: Weight) {
+  require low.at_most(middle), middle.at_most(high)
+  require a.blend(low) >= b.blend(low), a.blend(high) >= b.blend(high)
+  claim a.blend(middle) >= b.blend(middle)
+  claim if a.blend(low) > b.blend(low) and a.blend(high) > b.blend(high) {
+    a.blend(middle) > b.blend(middle)
+  }
+
+  if a.slope() >= b.slope() {
+    steeper_keeps_lead(a, b, low, middle)
+  } else {
+    steeper_keeps_lead(b, a, middle, high)
+  }
+}

@@ -1,0 +1,70 @@
+part of sweep
+
+// The agenda has the right meeting for a place. The last place has nobody below it to meet.
+spec fn is_scheduled(meetings: Agenda, order: [Entry], place: Int) -> Bool {
+  if not (0 <= place < order.size - 1) { return meetings.due(place) is none }
+  order[place].is_caught_at(order[place + 1], meetings.due(place))
+}
+
+spec fn is_tie(order: [Entry], turn: Turn) -> Bool {
+  turn.end <= order.size
+    and order[turn.start].blend(turn.weight) == order[turn.end - 1].blend(turn.weight)
+}
+
+proof fn no_meeting_is_overdue(meetings: Agenda, order: [Entry], now: Weight, place: Int) {
+  require is_ranked(order, now), is_scheduled(meetings, order, place)
+  claim if meetings.due(place) is some(weight) { now.at_most(weight) }
+
+  if 0 <= place < order.size - 1 {
+    leads_until_caught(order[place], order[place + 1], meetings.due(place), now, now)
+  }
+}
+
+// An order stays right for as long as no neighbors meet.
+proof fn holds_until_next_meeting(meetings: Agenda, order: [Entry], now: Weight, later: Weight) {
+  require meetings.size == order.size, is_ranked(order, now), now.at_most(later)
+  require every place in 0..order.size { is_scheduled(meetings, order, place) }
+  require if meetings.soonest() is some(next) { later.at_most(next.weight) }
+  claim is_ranked(order, later)
+
+  prove every place in 0..order.size - 1 {
+    order[place].blend(later) >= order[place + 1].blend(later)
+  } by {
+    if meetings.soonest() is some(next) and meetings.due(place) is some(weight) {
+      at_most_is_transitive(later, next.weight, weight)
+    }
+
+    prove is_scheduled(meetings, order, place)
+    leads_until_caught(order[place], order[place + 1], meetings.due(place), now, later)
+  }
+
+  neighbors_decide_rank(order, later)
+}
+
+proof fn neighbors_decide_rank(order: [Entry], weight: Weight) {
+  require every place in 0..order.size - 1 {
+    order[place].blend(weight) >= order[place + 1].blend(weight)
+  }
+
+  claim is_ranked(order, weight)
+
+  if order.size > 1 { neighbors_decide_rank(order[..order.size - 1], weight) }
+}
+
+proof fn turning_a_tie_keeps_rank(order: [Entry], turn: Turn) {
+  require is_ranked(order, turn.weight), is_tie(order, turn)
+  claim is_ranked(turned(order, turn), turn.weight)
+
+  prove every place in 0..order.size {
+    turned(order, turn)[place].blend(turn.weight) == order[place].blend(turn.weight)
+  }
+}
+
+proof fn sweep_grows(first_order: [Entry], from: Weight, turns: [Turn], turn: Turn) {
+  require is_sweep(first_order, from, turns, turn.weight), turn.end <= first_order.size
+  require is_ranked(turned(replayed(first_order, turns), turn), turn.weight)
+  claim replayed(first_order, turns + [turn]) == turned(replayed(first_order, turns), turn)
+  claim is_sweep(first_order, from, turns + [turn], turn.weight)
+
+  prove identical((turns + [turn])[..turns.size], turns)
+}
