@@ -5,7 +5,7 @@
 
 pub module
 
-import ./src/entry { Entry }
+import ./src/entry
 import ./src/ties
 import ./src/timeline { Timeline }
 import ./src/top
@@ -17,6 +17,9 @@ pub type Crossing = ties.Crossing
 pub type Tie = ties.Tie
 pub type Range = top.Range
 pub type Stay = top.Stay
+
+// An item's index and scores. Callers only need this in proofs.
+pub type Entry = entry.Entry
 
 // The order of some items at every weight in a range.
 pub type Ranking { timeline: Timeline }
@@ -44,6 +47,19 @@ pub fn rank<Item>(
   from: Weight = Weight.zero(),
   to: Weight = Weight.one(),
 ) -> Ranking fails BackwardRange {
+  claim succeeds == from.at_most(to)
+  claim if succeeds {
+    identical(result.bounds(), (from, to)) and result.entries().size == items.size
+  }
+
+  claim if succeeds {
+    every index, entry in result.entries() {
+      entry.index == index
+        and entry.first == first(items[index])
+        and entry.second == second(items[index])
+    }
+  }
+
   if to.is_below(from) { fail BackwardRange { from, to } }
 
   var entries = List<Entry>()
@@ -54,12 +70,25 @@ pub fn rank<Item>(
   Ranking { timeline: Timeline(entries, from, to) }
 }
 
+// Returns the lowest and the highest weight that the ranking covers.
+pub fn Ranking.bounds(self) -> (Weight, Weight) { (@timeline.from, @timeline.to) }
+
 // Returns every item's index, from the best item at this weight to the worst.
 pub fn Ranking.order_at(self, weight: Weight) -> List<Size> fails OutsideRange {
-  (from, to) = (@timeline.from, @timeline.to)
+  claim succeeds == (@bounds().0.at_most(weight) and weight.at_most(@bounds().1))
+  claim if succeeds { is_direct_sort(result, @entries(), weight) }
+
+  (from, to) = @bounds()
   if weight.is_below(from) or to.is_below(weight) { fail OutsideRange { weight, from, to } }
 
-  @timeline.order_at(weight).map(entry => entry.index)
+  order = @timeline.order_at(weight)
+  proof permutation_distinct(order, @entries(), entry => entry.index)
+  proof permutation_has_same_items(order, @entries())
+  prove every entry in order {
+    entry.index < @entries().size and @entries()[entry.index] == entry
+  }
+
+  order.map(entry => entry.index)
 }
 
 // Returns each weight at which items with different scores tie, from the lowest to the highest.
@@ -76,3 +105,17 @@ pub fn Ranking.top_ranges(self, count: Size) -> List<List<Range>> {
 // Returns each item that ever comes first, with the range in which it does, from low weights to
 // high.
 pub fn Ranking.leaders(self) -> List<Stay> { top.find_stays(@timeline, 1) }
+
+// The scores that the items were given, in input order.
+pub spec fn Ranking.entries(self) -> [Entry] { @timeline.input }
+
+// The order names every entry, and each ranks above all that follow it. Only one order does that.
+pub spec fn is_direct_sort(order: [Size], entries: [Entry], weight: Weight) -> Bool {
+  order.size == entries.size
+    and (every index in order { index < entries.size })
+    and every lower in 0..order.size {
+      every upper in 0..lower {
+        entries[order[upper]].ranks_above(entries[order[lower]], weight)
+      }
+    }
+}

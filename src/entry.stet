@@ -13,6 +13,12 @@ pub spec fn Entry.blend(self, weight: Weight) -> Int {
   weight.first_parts() * @first + weight.second_parts() * @second
 }
 
+// The order that a stable sort gives, with the highest blend first.
+pub spec fn Entry.ranks_above(self, other: Entry, weight: Weight) -> Bool {
+  @blend(weight) > other.blend(weight)
+    or (@blend(weight) == other.blend(weight) and @index < other.index)
+}
+
 // Whether this entry has the higher blend. A blend can overflow an i128, so this weighs the lead in
 // one score against the deficit in the other.
 pub fn Entry.outscores(self, other: Entry, weight: Weight) -> Bool {

@@ -1,6 +1,6 @@
 // Turns the dial from one meeting of neighbors to the next.
 import ./agenda { Agenda }
-import ./entry { Entry, leads_until_caught }
+import ./entry { Entry, leads_between, leads_until_caught }
 import ./weight { Weight, at_most_is_transitive }
 
 part lemmas/sweep

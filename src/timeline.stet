@@ -1,6 +1,6 @@
 // Remembers a sweep, and recovers the order at any weight from it.
 import ./entry { Entry }
-import ./sweep { Turn }
+import ./sweep { Turn, is_ranked, is_sweep, replayed }
 import ./weight { Weight }
 
 // A snapshot is saved once the turns since the last one have moved this many times as many entries
@@ -13,23 +13,39 @@ pub type Timeline {
   pub readonly first_order: List<Entry>,
   pub readonly turns: List<Turn>,
   snapshots: List<Snapshot>,
+  pub readonly input: ProofOnly<List<Entry>>,
 }
+  claim every index, entry in @input { entry.index == index }
+  claim is_permutation(@first_order, @input)
+  claim @from.at_most(@to) and is_sweep(@first_order, @from, @turns, @to)
+  claim every snapshot in @snapshots { snapshot.is_of(@first_order, @turns) }
 
 // The order after this many turns.
 data Snapshot { done: Size, order: List<Entry> }
 
-pub fn Timeline.new(take entries: List<Entry>, from: Weight, to: Weight) -> Timeline {
-  proved require from.at_most(to)
+spec fn Snapshot.is_of(self, first_order: [Entry], turns: [Turn]) -> Bool {
+  @done <= turns.size and @order == replayed(first_order, turns[..@done])
+}
 
+pub fn Timeline.new(take entries: List<Entry>, from: Weight, to: Weight) -> Timeline {
+  proved require from.at_most(to) and every index, entry in entries { entry.index == index }
+  claim result.input == old entries and identical(result.from, from) and identical(result.to, to)
+
+  spec input = entries
   sweep.sort_on_arrival(edit entries, from)
   turns = sweep.find_turns(entries, from, to)
   snapshots = take_snapshots(entries, turns)
-  Timeline { from, to, first_order: entries, turns, snapshots }
+  Timeline { from, to, first_order: entries, turns, snapshots, input: proof_only(input) }
 }
 
 fn take_snapshots(first_order: [Entry], turns: [Turn]) -> List<Snapshot> {
+  claim every snapshot in result { snapshot.is_of(first_order, turns) }
+
   var snapshots = List<Snapshot>(), order = copy first_order, moves = 0
   for at, turn in turns {
+    invariant order == replayed(first_order, turns[..at])
+    invariant every snapshot in snapshots { snapshot.is_of(first_order, turns) }
+
     turn.apply(edit order)
     moves += turn.end - turn.start
     if moves >= moves_per_item * order.size {
@@ -43,25 +59,61 @@ fn take_snapshots(first_order: [Entry], turns: [Turn]) -> List<Snapshot> {
 
 // The entries from the highest blend to the lowest, with ties in input order.
 pub fn Timeline.order_at(self, weight: Weight) -> List<Entry> {
-  var order = @order_after(@turns.partition_point(turn => turn.weight.is_below(weight)))
+  proved require @from.at_most(weight) and weight.at_most(@to)
+  claim is_permutation(result, @input) and is_settled(result, result.size, weight)
+
+  passed = @turns.partition_point(turn => turn.weight.is_below(weight))
+  proof sweep.ranked_between_turns(@first_order, @from, @turns, @to, passed, weight)
+  proof sweep.replay_keeps_entries(@first_order, @turns[..passed])
+  var order = @order_after(passed)
   settle_ties(edit order, weight)
   order
 }
 
 fn Timeline.order_after(self, count: Size) -> List<Entry> {
+  require count <= @turns.size
+  claim result == replayed(@first_order, @turns[..count])
+
   saved = @snapshots.partition_point(snapshot => snapshot.done <= count)
   done = if saved == 0 { 0 } else { @snapshots[saved - 1].done }
   var order = if saved == 0 { @first_order } else { @snapshots[saved - 1].order }
-  for at in done..count { @turns[at].apply(edit order) }
+  for at in done..count {
+    invariant order == replayed(@first_order, @turns[..at])
+
+    @turns[at].apply(edit order)
+  }
+
   order
 }
 
 // Puts each run of equal blends in input order.
 fn settle_ties(edit order: List<Entry>, weight: Weight) {
+  proved require is_ranked(order, weight)
+  claim is_permutation(order, old order) and is_settled(order, order.size, weight)
+
   var start: Size = 0
   while start < order.size {
+    invariant start <= order.size and is_permutation(order, old order)
+    invariant is_ranked(order, weight) and is_settled(order, start, weight)
+    invariant if 0 < start < order.size {
+      order[start - 1].blend(weight) > order[start].blend(weight)
+    }
+
+    decreases order.size - start
+
     end = sweep.end_of_tie(order, start, weight)
+    spec before = order
+    prove every entry in before[start..end] { entry.blend(weight) == before[start].blend(weight) }
     order[start..end].sort_by(entry => entry.index)
+    prove every entry in order[start..end] { entry.blend(weight) == before[start].blend(weight) }
+    prove every place in 0..order.size { order[place].blend(weight) == before[place].blend(weight) }
     start = end
+  }
+}
+
+// The first `count` entries are ranked, with ties in input order.
+pub spec fn is_settled(order: [Entry], count: Int, weight: Weight) -> Bool {
+  count <= order.size and every lower in 0..count {
+    every upper in 0..lower { not order[lower].ranks_above(order[upper], weight) }
   }
 }

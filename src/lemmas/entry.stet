@@ -1,7 +1,7 @@
 part of entry
 
 // Blends are straight lines, so the steeper of two never loses a lead as the weight rises.
-pub proof fn steeper_keeps_lead(a: Entry, b: Entry, low: Weight, high: Weight) {
+proof fn steeper_keeps_lead(a: Entry, b: Entry, low: Weight, high: Weight) {
   require a.slope() >= b.slope(), low.at_most(high)
   claim if a.blend(low) >= b.blend(low) { a.blend(high) >= b.blend(high) }
   claim if a.blend(low) > b.blend(low) { a.blend(high) > b.blend(high) }

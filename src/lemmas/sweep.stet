@@ -68,3 +68,53 @@ proof fn sweep_grows(first_order: [Entry], from: Weight, turns: [Turn], turn: Tu
 
   prove identical((turns + [turn])[..turns.size], turns)
 }
+
+proof fn sweep_prefix(first_order: [Entry], from: Weight, turns: [Turn], to: Weight, count: Int) {
+  require is_sweep(first_order, from, turns, to), 0 <= count < turns.size
+  claim is_sweep(first_order, from, turns[..count], turns[count].weight)
+
+  last = turns.size - 1
+  if count < last {
+    sweep_prefix(first_order, from, turns[..last], turns[last].weight, count)
+  }
+}
+
+// The order after some turns is right at any weight up to the next turn.
+pub proof fn ranked_between_turns(
+  first_order: [Entry],
+  from: Weight,
+  turns: [Turn],
+  to: Weight,
+  count: Int,
+  weight: Weight,
+) {
+  require is_sweep(first_order, from, turns, to), 0 <= count <= turns.size
+  require reached(from, turns[..count]).at_most(weight)
+  require weight.at_most(turns.get(count)?.weight else to)
+  claim is_ranked(replayed(first_order, turns[..count]), weight)
+
+  if count < turns.size { sweep_prefix(first_order, from, turns, to, count) }
+  order = replayed(first_order, turns[..count])
+  (low, high) = (reached(from, turns[..count]), turns.get(count)?.weight else to)
+  prove is_ranked(order, low) and is_ranked(order, high)
+  prove every place in 0..order.size - 1 {
+    order[place].blend(weight) >= order[place + 1].blend(weight)
+  } by {
+    leads_between(order[place], order[place + 1], low, weight, high)
+  }
+
+  neighbors_decide_rank(order, weight)
+}
+
+pub proof fn replay_keeps_entries(first_order: [Entry], turns: [Turn]) {
+  claim is_permutation(replayed(first_order, turns), first_order)
+
+  if turns.last() is some(last) {
+    replay_keeps_entries(first_order, turns[..turns.size - 1])
+    turn_keeps_entries(replayed(first_order, turns[..turns.size - 1]), last)
+  }
+}
+
+proof fn turn_keeps_entries(order: [Entry], turn: Turn) {
+  claim is_permutation(turned(order, turn), order)
+}
