@@ -92,7 +92,13 @@ pub fn Ranking.order_at(self, weight: Weight) -> List<Size> fails OutsideRange {
 }
 
 // Returns each weight at which items with different scores tie, from the lowest to the highest.
-pub fn Ranking.crossings(self) -> List<Crossing> { ties.find_crossings(@timeline) }
+pub fn Ranking.crossings(self) -> List<Crossing> {
+  claim ties.is_ascending(result, @bounds().0, @bounds().1)
+  claim ties.are_exact(result, @entries())
+  claim ties.has_every_reversal(result, @entries(), @bounds().0, @bounds().1)
+
+  ties.find_crossings(@timeline)
+}
 
 // Returns, at each item's index, the ranges in which it's among the best `count` items. They go
 // from low weights to high, and no two of them could be joined.

@@ -81,7 +81,7 @@ fn schedule(edit meetings: Agenda, order: [Entry], start: Size, end: Size) {
 // Finds all the items that tie with the one in a place.
 fn tie_around(order: [Entry], place: Size, weight: Weight) -> Turn {
   require place < order.size
-  proved require is_ranked(order, weight)
+  proved require is_ranked(order, weight) and cross_at(order, place, weight)
   claim identical(result.weight, weight) and is_tie(order, result)
 
   var start = place
@@ -113,6 +113,20 @@ pub spec fn is_ranked(order: [Entry], weight: Weight) -> Bool {
   }
 }
 
+// In a ranked order, this means that all the turn's items have the same blend, and some cross.
+pub spec fn is_tie(order: [Entry], turn: Turn) -> Bool {
+  turn.end <= order.size
+    and order[turn.start].blend(turn.weight) == order[turn.end - 1].blend(turn.weight)
+    and any place in turn.start..turn.end - 1 { cross_at(order, place, turn.weight) }
+}
+
+// The item in a place ties with the next at this weight, and at no other.
+spec fn cross_at(order: [Entry], place: Int, weight: Weight) -> Bool {
+  0 <= place < order.size - 1
+    and order[place].blend(weight) == order[place + 1].blend(weight)
+    and order[place].slope() != order[place + 1].slope()
+}
+
 // The turns are in order, and each order that they pass through is right at both ends of the gap in
 // which it stands.
 pub spec fn is_sweep(first_order: [Entry], from: Weight, turns: [Turn], to: Weight) -> Bool {
@@ -121,7 +135,7 @@ pub spec fn is_sweep(first_order: [Entry], from: Weight, turns: [Turn], to: Weig
     and is_ranked(order, since)
     and is_ranked(order, to)
     and if turns.last() is some(last) {
-      last.end <= first_order.size
+      is_tie(replayed(first_order, turns[..turns.size - 1]), last)
         and is_sweep(first_order, from, turns[..turns.size - 1], last.weight)
     }
 }

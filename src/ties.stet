@@ -1,8 +1,10 @@
 // Describes a sweep's turns as a caller sees them.
-import ./entry { Entry }
-import ./sweep { Turn }
+import ./entry { Entry, leads_between }
+import ./sweep { Turn, is_ranked, is_tie, reached, replayed, turned }
 import ./timeline { Timeline }
-import ./weight { Weight }
+import ./weight { Weight, at_most_is_transitive }
+
+part lemmas/ties
 
 // Everything that happens at one weight. The ties are listed from the top of the ranking down.
 pub data Crossing { weight: Weight, ties: List<Tie> }
@@ -12,26 +14,118 @@ pub data Crossing { weight: Weight, ties: List<Tie> }
 pub data Tie { place: Size, before: List<Size>, after: List<Size> }
 
 pub fn find_crossings(timeline: Timeline) -> List<Crossing> {
+  claim is_ascending(result, timeline.from, timeline.to)
+  claim are_exact(result, timeline.input)
+  claim has_every_reversal(result, timeline.input, timeline.from, timeline.to)
+
   var crossings = List<Crossing>(), order = copy timeline.first_order
-  for turn in timeline.turns {
-    turn.apply(edit order)
-    tie = describe(order, turn)
-    if edit crossings.last() is some(crossing) and crossing.weight == turn.weight {
-      crossing.ties.push(tie)
-    } else {
-      crossings.push(Crossing { weight: turn.weight, ties: [tie] })
+  for at, turn in timeline.turns {
+    invariant order == replayed(timeline.first_order, timeline.turns[..at])
+    invariant if crossings.last() is some(last) {
+      last.weight.at_most(reached(timeline.from, timeline.turns[..at]))
     }
+
+    invariant is_ascending(crossings, timeline.from, timeline.to)
+    invariant are_exact(crossings, timeline.input)
+    invariant accounts_for(crossings, order, timeline.from)
+
+    spec earlier = crossings
+    proof next_turn_is_a_tie(timeline, at, crossings)
+    tie = describe(order, turn)
+    prove tie.is_exact(timeline.input, turn.weight)
+    add_tie(edit crossings, turn.weight, tie, timeline.input)
+    proof turn_is_accounted_for(earlier, crossings, order, turn, timeline.from)
+    turn.apply(edit order)
   }
 
+  proof last_order_shows_every_reversal(timeline, crossings)
   crossings
+}
+
+// Starts a new crossing, unless the last one is at the same weight.
+fn add_tie(
+  edit crossings: List<Crossing>,
+  weight: Weight,
+  take tie: Tie,
+  input: ProofOnly<List<Entry>>,
+) {
+  proved require are_exact(crossings, input) and tie.is_exact(input, weight)
+  claim are_exact(crossings, input)
+  claim every a in (old tie).before {
+    every b in (old tie).before { meet(crossings, a, b) }
+  }
+
+  claim keeps_meetings(old crossings, crossings)
+
+  if edit crossings.last() is some(crossing) and crossing.weight == weight {
+    proof equal_weights_tie_alike(tie, input, weight, crossing.weight)
+    crossing.ties.push(tie)
+  } else {
+    crossings.push(Crossing { weight, ties: [tie] })
+  }
 }
 
 // The order may be the one just before the turn or just after it.
 pub fn describe(order: [Entry], turn: Turn) -> Tie {
+  require turn.end <= order.size
+  claim result.before.size == turn.end - turn.start and result.after.size == result.before.size
+  claim every entry in order[turn.start..turn.end] { result.before.has(entry.index) }
+  claim every item in result.before {
+    any entry in order[turn.start..turn.end] { entry.index == item }
+  }
+
   tied = order[turn.start..turn.end]
   Tie {
     place: turn.start,
     before: tied.sorted_by(entry => (entry.slope(), entry.index)).map(entry => entry.index),
     after: tied.sorted_by(entry => (-entry.slope(), entry.index)).map(entry => entry.index),
+  }
+}
+
+// The weights are in the range and rise strictly, so no two crossings share one.
+pub spec fn is_ascending(crossings: [Crossing], from: Weight, to: Weight) -> Bool {
+  (every crossing in crossings {
+    from.at_most(crossing.weight) and crossing.weight.at_most(to)
+  })
+    and every at in 1..crossings.size { not crossings[at].weight.at_most(crossings[at - 1].weight) }
+}
+
+// Each crossing has a tie. A tie's items have the same blend at that weight, and not at all
+// weights.
+pub spec fn are_exact(crossings: [Crossing], input: [Entry]) -> Bool {
+  every crossing in crossings {
+    crossing.ties.size > 0 and every tie in crossing.ties { tie.is_exact(input, crossing.weight) }
+  }
+}
+
+spec fn Tie.is_exact(self, input: [Entry], weight: Weight) -> Bool {
+  (every a in @before { a < input.size })
+    and (any a in @before {
+      any b in @before { input[a].slope() != input[b].slope() }
+    })
+    and every a in @before {
+      every b in @before { input[a].blend(weight) == input[b].blend(weight) }
+    }
+}
+
+// If one item is ahead at the start and the other at the end, some tie has both.
+pub spec fn has_every_reversal(
+  crossings: [Crossing],
+  input: [Entry],
+  from: Weight,
+  to: Weight,
+) -> Bool {
+  every a in input {
+    every b in input {
+      if a.blend(from) > b.blend(from) and a.blend(to) < b.blend(to) {
+        meet(crossings, a.index, b.index)
+      }
+    }
+  }
+}
+
+spec fn meet(crossings: [Crossing], a: Size, b: Size) -> Bool {
+  any crossing in crossings {
+    any tie in crossing.ties { tie.before.has(a) and tie.before.has(b) }
   }
 }

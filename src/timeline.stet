@@ -16,7 +16,7 @@ pub type Timeline {
   pub readonly input: ProofOnly<List<Entry>>,
 }
   claim every index, entry in @input { entry.index == index }
-  claim is_permutation(@first_order, @input)
+  claim is_permutation(@first_order, @input) and is_ranked(@first_order, @from)
   claim @from.at_most(@to) and is_sweep(@first_order, @from, @turns, @to)
   claim every snapshot in @snapshots { snapshot.is_of(@first_order, @turns) }
 

@@ -6,14 +6,11 @@ spec fn is_scheduled(meetings: Agenda, order: [Entry], place: Int) -> Bool {
   order[place].is_caught_at(order[place + 1], meetings.due(place))
 }
 
-spec fn is_tie(order: [Entry], turn: Turn) -> Bool {
-  turn.end <= order.size
-    and order[turn.start].blend(turn.weight) == order[turn.end - 1].blend(turn.weight)
-}
-
 proof fn no_meeting_is_overdue(meetings: Agenda, order: [Entry], now: Weight, place: Int) {
   require is_ranked(order, now), is_scheduled(meetings, order, place)
-  claim if meetings.due(place) is some(weight) { now.at_most(weight) }
+  claim if meetings.due(place) is some(weight) {
+    now.at_most(weight) and cross_at(order, place, weight)
+  }
 
   if 0 <= place < order.size - 1 {
     leads_until_caught(order[place], order[place + 1], meetings.due(place), now, now)
@@ -61,7 +58,8 @@ proof fn turning_a_tie_keeps_rank(order: [Entry], turn: Turn) {
 }
 
 proof fn sweep_grows(first_order: [Entry], from: Weight, turns: [Turn], turn: Turn) {
-  require is_sweep(first_order, from, turns, turn.weight), turn.end <= first_order.size
+  require is_sweep(first_order, from, turns, turn.weight)
+  require is_tie(replayed(first_order, turns), turn)
   require is_ranked(turned(replayed(first_order, turns), turn), turn.weight)
   claim replayed(first_order, turns + [turn]) == turned(replayed(first_order, turns), turn)
   claim is_sweep(first_order, from, turns + [turn], turn.weight)
@@ -69,14 +67,35 @@ proof fn sweep_grows(first_order: [Entry], from: Weight, turns: [Turn], turn: Tu
   prove identical((turns + [turn])[..turns.size], turns)
 }
 
-proof fn sweep_prefix(first_order: [Entry], from: Weight, turns: [Turn], to: Weight, count: Int) {
+proof fn sweep_runs_forward(first_order: [Entry], from: Weight, turns: [Turn], to: Weight) {
+  require is_sweep(first_order, from, turns, to)
+  claim from.at_most(to)
+
+  if turns.last() is some(last) {
+    sweep_runs_forward(first_order, from, turns[..turns.size - 1], last.weight)
+    at_most_is_transitive(from, last.weight, to)
+  }
+}
+
+pub proof fn sweep_prefix(
+  first_order: [Entry],
+  from: Weight,
+  turns: [Turn],
+  to: Weight,
+  count: Int,
+) {
   require is_sweep(first_order, from, turns, to), 0 <= count < turns.size
   claim is_sweep(first_order, from, turns[..count], turns[count].weight)
+  claim is_tie(replayed(first_order, turns[..count]), turns[count])
+  claim from.at_most(turns[count].weight) and turns[count].weight.at_most(to)
 
   last = turns.size - 1
   if count < last {
     sweep_prefix(first_order, from, turns[..last], turns[last].weight, count)
   }
+
+  at_most_is_transitive(turns[count].weight, turns[last].weight, to)
+  sweep_runs_forward(first_order, from, turns[..count], turns[count].weight)
 }
 
 // The order after some turns is right at any weight up to the next turn.
