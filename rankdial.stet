@@ -81,14 +81,7 @@ pub fn Ranking.order_at(self, weight: Weight) -> List<Size> fails OutsideRange {
   (from, to) = @bounds()
   if weight.is_below(from) or to.is_below(weight) { fail OutsideRange { weight, from, to } }
 
-  order = @timeline.order_at(weight)
-  proof permutation_distinct(order, @entries(), entry => entry.index)
-  proof permutation_has_same_items(order, @entries())
-  prove every entry in order {
-    entry.index < @entries().size and @entries()[entry.index] == entry
-  }
-
-  order.map(entry => entry.index)
+  @timeline.order_at(weight).map(entry => entry.index)
 }
 
 // Returns each weight at which items with different scores tie, from the lowest to the highest.

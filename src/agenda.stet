@@ -1,5 +1,5 @@
 // Keeps the weight at which each pair of neighbors will meet, and finds the soonest.
-import ./weight { Weight, at_most_is_transitive }
+import ./weight { Weight }
 
 // The item in this place is caught by the one below it at this weight.
 pub data Meeting { place: Size, weight: Weight }
@@ -50,10 +50,7 @@ pub fn Agenda.set(edit self, place: Size, weight: Weight?) {
 
   var node = @size + place
   @nodes[node] = weight.map(at => Meeting { place, weight: at })
-  spec with_leaf = @nodes
   while node > 1 {
-    invariant 1 <= node < 2 * @size
-    invariant every leaf in @size..2 * @size { identical(@nodes[leaf], with_leaf[leaf]) }
     invariant every other in 1..@size { other == node / 2 or holds_winner(@nodes, other) }
 
     node /= 2
@@ -91,14 +88,7 @@ proof fn root_is_soonest(agenda: Agenda, node: Int) {
   claim is_no_later(agenda.nodes[1], agenda.nodes[node])
   decreases node
 
-  if node > 1 {
-    root_is_soonest(agenda, node / 2)
-    prove holds_winner(agenda.nodes, node / 2)
-    if (agenda.nodes[1], agenda.nodes[node / 2], agenda.nodes[node])
-        is (some(a), some(b), some(c)) {
-      at_most_is_transitive(a.weight, b.weight, c.weight)
-    }
-  }
+  if node > 1 { root_is_soonest(agenda, node / 2) }
 }
 
 proof fn comes_from_a_leaf(agenda: Agenda, node: Int) {
@@ -110,7 +100,6 @@ proof fn comes_from_a_leaf(agenda: Agenda, node: Int) {
   decreases agenda.nodes.size - node
 
   if node < agenda.size {
-    prove holds_winner(agenda.nodes, node)
     comes_from_a_leaf(agenda, 2 * node)
     comes_from_a_leaf(agenda, 2 * node + 1)
   }

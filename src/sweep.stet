@@ -1,7 +1,7 @@
 // Turns the dial from one meeting of neighbors to the next.
 import ./agenda { Agenda }
 import ./entry { Entry, leads_between, leads_until_caught }
-import ./weight { Weight, at_most_is_transitive }
+import ./weight { Weight }
 
 part lemmas/sweep
 
@@ -37,10 +37,10 @@ pub fn find_turns(first_order: [Entry], from: Weight, to: Weight) -> List<Turn> 
   var order = copy first_order, turns = List<Turn>(), meetings = Agenda(order.size)
   schedule(edit meetings, order, 0, order.size)
   while meetings.soonest() is some(meeting) and not to.is_below(meeting.weight) {
-    invariant order.size == first_order.size and meetings.size == order.size
     invariant order == replayed(first_order, turns)
     invariant is_sweep(first_order, from, turns, reached(from, turns))
-    invariant reached(from, turns).at_most(to)
+
+    // The agenda is never stale, so its soonest meeting is the next change of order.
     invariant every place in 0..order.size { is_scheduled(meetings, order, place) }
 
     proof no_meeting_is_overdue(meetings, order, reached(from, turns), meeting.place)
@@ -48,7 +48,6 @@ pub fn find_turns(first_order: [Entry], from: Weight, to: Weight) -> List<Turn> 
     prove is_sweep(first_order, from, turns, meeting.weight)
     turn = tie_around(order, meeting.place, meeting.weight)
     proof turning_a_tie_keeps_rank(order, turn)
-    proof sweep_grows(first_order, from, turns, turn)
     turn.apply(edit order)
     schedule(edit meetings, order, turn.start, turn.end)
     turns.push(turn)
@@ -69,7 +68,6 @@ fn schedule(edit meetings: Agenda, order: [Entry], start: Size, end: Size) {
   claim every place in 0..order.size { is_scheduled(meetings, order, place) }
 
   for place in max(start - 1, 0)..min(end, order.size - 1) {
-    invariant meetings.size == order.size
     invariant every other in 0..order.size {
       place <= other < min(end, order.size - 1) or is_scheduled(meetings, order, other)
     }

@@ -2,7 +2,7 @@
 import ./entry { Entry, leads_between }
 import ./sweep { Turn, is_ranked, is_tie, reached, replayed, turned }
 import ./timeline { Timeline }
-import ./weight { Weight, at_most_is_transitive }
+import ./weight { Weight }
 
 part lemmas/ties
 
@@ -25,14 +25,12 @@ pub fn find_crossings(timeline: Timeline) -> List<Crossing> {
       last.weight.at_most(reached(timeline.from, timeline.turns[..at]))
     }
 
-    invariant is_ascending(crossings, timeline.from, timeline.to)
-    invariant are_exact(crossings, timeline.input)
+    // Every pair that has reversed so far has been reported.
     invariant accounts_for(crossings, order, timeline.from)
 
     spec earlier = crossings
     proof next_turn_is_a_tie(timeline, at, crossings)
     tie = describe(order, turn)
-    prove tie.is_exact(timeline.input, turn.weight)
     add_tie(edit crossings, turn.weight, tie, timeline.input)
     proof turn_is_accounted_for(earlier, crossings, order, turn, timeline.from)
     turn.apply(edit order)

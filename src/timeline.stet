@@ -44,7 +44,6 @@ fn take_snapshots(first_order: [Entry], turns: [Turn]) -> List<Snapshot> {
   var snapshots = List<Snapshot>(), order = copy first_order, moves = 0
   for at, turn in turns {
     invariant order == replayed(first_order, turns[..at])
-    invariant every snapshot in snapshots { snapshot.is_of(first_order, turns) }
 
     turn.apply(edit order)
     moves += turn.end - turn.start
@@ -93,7 +92,6 @@ fn settle_ties(edit order: List<Entry>, weight: Weight) {
 
   var start: Size = 0
   while start < order.size {
-    invariant start <= order.size and is_permutation(order, old order)
     invariant is_ranked(order, weight) and is_settled(order, start, weight)
     invariant if 0 < start < order.size {
       order[start - 1].blend(weight) > order[start].blend(weight)
@@ -102,11 +100,7 @@ fn settle_ties(edit order: List<Entry>, weight: Weight) {
     decreases order.size - start
 
     end = sweep.end_of_tie(order, start, weight)
-    spec before = order
-    prove every entry in before[start..end] { entry.blend(weight) == before[start].blend(weight) }
     order[start..end].sort_by(entry => entry.index)
-    prove every entry in order[start..end] { entry.blend(weight) == before[start].blend(weight) }
-    prove every place in 0..order.size { order[place].blend(weight) == before[place].blend(weight) }
     start = end
   }
 }

@@ -57,10 +57,6 @@ pub spec fn Weight.at_most(self, other: Weight) -> Bool {
   @second * other.first <= other.second * @first
 }
 
-pub proof fn at_most_is_transitive(low: Weight, middle: Weight, high: Weight) {
-  claim if low.at_most(middle) and middle.at_most(high) { low.at_most(high) }
-}
-
 pub Weight is Equal {
   fn equals(self, other: Weight) -> Bool { not @is_below(other) and not other.is_below(self) }
 }

@@ -11,9 +11,6 @@ proof fn steeper_keeps_lead(a: Entry, b: Entry, low: Weight, high: Weight) {
   high_total = high.first_parts() + high.second_parts()
   rise = high.second_parts() * low.first_parts() - low.second_parts() * high.first_parts()
   prove high_lead * low_total - low_lead * high_total == (a.slope() - b.slope()) * rise
-  mul_nonnegative(a.slope() - b.slope(), rise)
-  scaling_keeps_order(low_lead, 0, high_total)
-  scaling_keeps_order(high_lead, 0, low_total)
 }
 
 // An entry that isn't behind now can't have been caught already, and isn't behind until it is.

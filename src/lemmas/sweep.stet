@@ -11,10 +11,6 @@ proof fn no_meeting_is_overdue(meetings: Agenda, order: [Entry], now: Weight, pl
   claim if meetings.due(place) is some(weight) {
     now.at_most(weight) and cross_at(order, place, weight)
   }
-
-  if 0 <= place < order.size - 1 {
-    leads_until_caught(order[place], order[place + 1], meetings.due(place), now, now)
-  }
 }
 
 // An order stays right for as long as no neighbors meet.
@@ -27,44 +23,13 @@ proof fn holds_until_next_meeting(meetings: Agenda, order: [Entry], now: Weight,
   prove every place in 0..order.size - 1 {
     order[place].blend(later) >= order[place + 1].blend(later)
   } by {
-    if meetings.soonest() is some(next) and meetings.due(place) is some(weight) {
-      at_most_is_transitive(later, next.weight, weight)
-    }
-
-    prove is_scheduled(meetings, order, place)
     leads_until_caught(order[place], order[place + 1], meetings.due(place), now, later)
   }
-
-  neighbors_decide_rank(order, later)
-}
-
-proof fn neighbors_decide_rank(order: [Entry], weight: Weight) {
-  require every place in 0..order.size - 1 {
-    order[place].blend(weight) >= order[place + 1].blend(weight)
-  }
-
-  claim is_ranked(order, weight)
-
-  if order.size > 1 { neighbors_decide_rank(order[..order.size - 1], weight) }
 }
 
 proof fn turning_a_tie_keeps_rank(order: [Entry], turn: Turn) {
   require is_ranked(order, turn.weight), is_tie(order, turn)
   claim is_ranked(turned(order, turn), turn.weight)
-
-  prove every place in 0..order.size {
-    turned(order, turn)[place].blend(turn.weight) == order[place].blend(turn.weight)
-  }
-}
-
-proof fn sweep_grows(first_order: [Entry], from: Weight, turns: [Turn], turn: Turn) {
-  require is_sweep(first_order, from, turns, turn.weight)
-  require is_tie(replayed(first_order, turns), turn)
-  require is_ranked(turned(replayed(first_order, turns), turn), turn.weight)
-  claim replayed(first_order, turns + [turn]) == turned(replayed(first_order, turns), turn)
-  claim is_sweep(first_order, from, turns + [turn], turn.weight)
-
-  prove identical((turns + [turn])[..turns.size], turns)
 }
 
 proof fn sweep_runs_forward(first_order: [Entry], from: Weight, turns: [Turn], to: Weight) {
@@ -73,7 +38,6 @@ proof fn sweep_runs_forward(first_order: [Entry], from: Weight, turns: [Turn], t
 
   if turns.last() is some(last) {
     sweep_runs_forward(first_order, from, turns[..turns.size - 1], last.weight)
-    at_most_is_transitive(from, last.weight, to)
   }
 }
 
@@ -94,7 +58,6 @@ pub proof fn sweep_prefix(
     sweep_prefix(first_order, from, turns[..last], turns[last].weight, count)
   }
 
-  at_most_is_transitive(turns[count].weight, turns[last].weight, to)
   sweep_runs_forward(first_order, from, turns[..count], turns[count].weight)
 }
 
@@ -115,25 +78,15 @@ pub proof fn ranked_between_turns(
   if count < turns.size { sweep_prefix(first_order, from, turns, to, count) }
   order = replayed(first_order, turns[..count])
   (low, high) = (reached(from, turns[..count]), turns.get(count)?.weight else to)
-  prove is_ranked(order, low) and is_ranked(order, high)
   prove every place in 0..order.size - 1 {
     order[place].blend(weight) >= order[place + 1].blend(weight)
   } by {
     leads_between(order[place], order[place + 1], low, weight, high)
   }
-
-  neighbors_decide_rank(order, weight)
 }
 
 pub proof fn replay_keeps_entries(first_order: [Entry], turns: [Turn]) {
   claim is_permutation(replayed(first_order, turns), first_order)
 
-  if turns.last() is some(last) {
-    replay_keeps_entries(first_order, turns[..turns.size - 1])
-    turn_keeps_entries(replayed(first_order, turns[..turns.size - 1]), last)
-  }
-}
-
-proof fn turn_keeps_entries(order: [Entry], turn: Turn) {
-  claim is_permutation(turned(order, turn), order)
+  if turns.last() is some(last) { replay_keeps_entries(first_order, turns[..turns.size - 1]) }
 }

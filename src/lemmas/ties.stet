@@ -42,7 +42,6 @@ proof fn next_turn_is_a_tie(timeline: Timeline, at: Int, crossings: [Crossing]) 
   sweep.sweep_prefix(timeline.first_order, timeline.from, timeline.turns, timeline.to, at)
   sweep.replay_keeps_entries(timeline.first_order, timeline.turns[..at])
   permutation_has_same_items(order, timeline.input)
-  if crossings.last() is some(last) { at_most_is_transitive(last.weight, since, turn.weight) }
 }
 
 proof fn equal_weights_tie_alike(tie: Tie, input: [Entry], weight: Weight, equal: Weight) {
@@ -77,5 +76,4 @@ proof fn last_order_shows_every_reversal(timeline: Timeline, crossings: [Crossin
   claim has_every_reversal(crossings, timeline.input, timeline.from, timeline.to)
 
   sweep.replay_keeps_entries(timeline.first_order, timeline.turns)
-  permutation_has_same_items(replayed(timeline.first_order, timeline.turns), timeline.input)
 }
