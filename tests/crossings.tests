@@ -83,3 +83,15 @@ test "no pair reverses twice, and identical items never do" (pairs: [(SmallScore
     }
   }
 }
+
+test "crossings and orders match the model for every mix of extreme scores" {
+  (low, high) = (Int.min_value(), Int.max_value())
+  extremes = [low, low + 1, 0, high - 1, high]
+  items = extremes.flat_map(first => extremes.map(second => Scores { first, second }))
+  check_crossings(items, model.zero, model.one)
+
+  ranking = real_ranking(items)
+  for at in model.crossing_weights(items, model.zero, model.one) {
+    expect ranking.order_at(at.weight()) == model.order_at(items, at)
+  }
+}
