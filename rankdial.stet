@@ -48,6 +48,7 @@ pub fn rank<Item>(
   to: Weight = Weight.one(),
 ) -> Ranking fails BackwardRange {
   claim succeeds == from.at_most(to)
+  claim if fails BackwardRange(refusal) { identical(refusal, BackwardRange { from, to }) }
   claim if succeeds {
     identical(result.bounds(), (from, to)) and result.entries().size == items.size
   }
@@ -77,6 +78,9 @@ pub fn Ranking.bounds(self) -> (Weight, Weight) { (@timeline.from, @timeline.to)
 pub fn Ranking.order_at(self, weight: Weight) -> List<Size> fails OutsideRange {
   claim succeeds == (@bounds().0.at_most(weight) and weight.at_most(@bounds().1))
   claim if succeeds { is_direct_sort(result, @entries(), weight) }
+  claim if fails OutsideRange(refusal) {
+    identical(refusal.weight, weight) and identical((refusal.from, refusal.to), @bounds())
+  }
 
   (from, to) = @bounds()
   if weight.is_below(from) or to.is_below(weight) { fail OutsideRange { weight, from, to } }

@@ -18,6 +18,7 @@ InvalidWeight is Shown {
 // The weight that gives this share of the blend to the second score.
 pub fn Weight.new(numerator: Int, denominator: Int) -> Weight fails InvalidWeight {
   claim succeeds == (0 <= numerator <= denominator and denominator > 0)
+  claim if fails InvalidWeight(refusal) { refusal == InvalidWeight { numerator, denominator } }
   claim if succeeds {
     result.second == numerator and result.first + result.second == denominator
   }
