@@ -69,6 +69,15 @@ test "crossings match the model for scores of any size" (items: [Scores]) {
   check_crossings(items.first_items(10), model.zero, model.one)
 }
 
+test "crossings that a float can't tell apart match the model" (
+  parts: [(SmallScore, SmallScore, SmallScore, SmallScore)],
+  a: Twelfths,
+  b: Twelfths,
+) {
+  (from, to) = model.range_of(a, b)
+  check_crossings(model.crowded_scores(parts), from, to)
+}
+
 test "no pair reverses twice, and identical items never do" (pairs: [(SmallScore, SmallScore)]) {
   items = model.few_scores(pairs)
   var reversed = Set<(Size, Size)>()
@@ -85,9 +94,7 @@ test "no pair reverses twice, and identical items never do" (pairs: [(SmallScore
 }
 
 test "crossings and orders match the model for every mix of extreme scores" {
-  (low, high) = (Int.min_value(), Int.max_value())
-  extremes = [low, low + 1, 0, high - 1, high]
-  items = extremes.flat_map(first => extremes.map(second => Scores { first, second }))
+  items = model.extreme_scores()
   check_crossings(items, model.zero, model.one)
 
   ranking = real_ranking(items)

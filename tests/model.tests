@@ -10,6 +10,8 @@ pub data Fraction { numerator: i128, denominator: i128 }
 pub type SmallScore = Int where -3 <= it <= 3
 pub type Twelfths = Int where 0 <= it <= 12
 
+const huge = 1 << 58
+
 pub const zero = Fraction { numerator: 0, denominator: 1 }
 pub const one = Fraction { numerator: 1, denominator: 1 }
 
@@ -20,6 +22,18 @@ pub fn scores(pairs: [(Int, Int)]) -> List<Scores> {
 // The model is too slow for long lists.
 pub fn few_scores(pairs: [(SmallScore, SmallScore)]) -> List<Scores> {
   pairs.first_items(14).map(((first, second)) => Scores { first, second })
+}
+
+// Each score is a huge multiple of one small number, plus another. So crossings that would have
+// coincided are split by less than a float can show.
+pub fn crowded_scores(items: [(SmallScore, SmallScore, SmallScore, SmallScore)]) -> List<Scores> {
+  items.first_items(8).map(((a, b, c, d)) => Scores { first: a * huge + b, second: c * huge + d })
+}
+
+pub fn extreme_scores() -> List<Scores> {
+  (low, high) = (Int.min_value(), Int.max_value())
+  extremes = [low, low + 1, 0, high - 1, high]
+  extremes.flat_map(first => extremes.map(second => Scores { first, second }))
 }
 
 pub fn range_of(a: Twelfths, b: Twelfths) -> (Fraction, Fraction) {
@@ -83,15 +97,18 @@ pub fn crossing_weights(items: [Scores], from: Fraction, to: Fraction) -> List<F
 }
 
 // The ends of the range, every crossing, and one weight between each of those and the next. The
-// order is the same all through a gap, so these show every order that there is.
+// order is the same all through a gap, so these show every order that there is. A gap is left out
+// if that weight's parts are too large for a Weight, which takes scores near the limits of an Int.
 pub fn telling_weights(items: [Scores], from: Fraction, to: Fraction) -> List<Fraction> {
   var weights: List<Fraction> = [from], last = from
   for next in crossing_weights(items, from, to) + [to] {
-    weights.push(Fraction {
+    between = Fraction {
       numerator: last.numerator + next.numerator,
       denominator: last.denominator + next.denominator,
-    })
+    }
 
+    largest_part = max(between.numerator, between.denominator - between.numerator)
+    if largest_part <= u64.max_value() { weights.push(between) }
     weights.push(next)
     last = next
   }

@@ -1,4 +1,4 @@
-import rankdial { Range }
+import rankdial { Range, Weight }
 import ./model { Fraction, Scores, SmallScore, Twelfths, real_ranking, scores }
 
 fn shown(ranges: [List<Range>]) -> List<Text> {
@@ -82,4 +82,51 @@ test "the ranges match the model for every three items with scores from 0 to 2" 
   for pick in 0..9 * 9 * 9 {
     check_ranges([grid[pick / 81], grid[pick / 9 % 9], grid[pick % 9]], from, to)
   }
+}
+
+test "a crossing just short of the end of the range isn't taken for the end" {
+  large = 1 << 60
+  ranking = real_ranking(scores([(large, 0), (0, 1)]))
+  crossing = Weight(large, large + 1)
+  expect crossing.to_float() == 1.0
+  expect shown(ranking.top_ranges(1)) == ["[0, {crossing}]", "({crossing}, 1]"]
+
+  [early, late] = ranking.leaders() else { panic("expected two leaders") }
+  expect early.range.has(crossing) and not early.range.has(Weight.one())
+  expect late.range.has(Weight.one()) and not late.range.has(crossing)
+}
+
+test "a crossing just past the start of the range isn't taken for the start" {
+  large = 1 << 60
+  (from, to) = model.range_of(6, 12)
+  ranking = real_ranking(scores([(0, large), (large + 1, 0)]), from, to)
+  crossing = Weight(large + 1, 2 * large + 1)
+  expect crossing.to_float() == 0.5
+  expect shown(ranking.top_ranges(1)) == ["[{crossing}, 1]", "[1/2, {crossing})"]
+
+  [early, late] = ranking.leaders() else { panic("expected two leaders") }
+  expect early.range.has(Weight(1, 2)) and not early.range.has(crossing)
+  expect late.range.has(crossing) and not late.range.has(Weight(1, 2))
+}
+
+test "the ranges match the model for crossings that a float can't tell apart" (
+  parts: [(SmallScore, SmallScore, SmallScore, SmallScore)],
+  a: u8,
+  b: u8,
+) {
+  items = model.crowded_scores(parts)
+
+  // The range ends at or beside a crossing, where its neighbors are closest.
+  ends = model.telling_weights(items, model.zero, model.one)
+  (i, j) = (Int(a) % ends.size, Int(b) % ends.size)
+  check_ranges(items, ends[min(i, j)], ends[max(i, j)])
+  check_ranges(items, model.zero, model.one)
+}
+
+test "the ranges match the model for scores of any size" (items: [Scores]) {
+  check_ranges(items.first_items(8), model.zero, model.one)
+}
+
+test "the ranges match the model for every mix of extreme scores" {
+  check_ranges(model.extreme_scores(), model.zero, model.one)
 }
