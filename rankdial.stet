@@ -94,6 +94,10 @@ pub fn Ranking.crossings(self) -> List<Crossing> {
   claim ties.are_exact(result, @entries())
   claim ties.has_every_reversal(result, @entries(), @bounds().0, @bounds().1)
 
+  // A ranking's memory is in proportion to its items and these crossings.
+  claim @timeline.turns.size == ties.tie_count(result)
+  claim 8 * (@timeline.saved_entries() - @entries().size) <= ties.tied_items(result)
+
   ties.find_crossings(@timeline)
 }
 

@@ -1,7 +1,7 @@
 // Describes a sweep's turns as a caller sees them.
 import ./entry { Entry, leads_between }
 import ./sweep { Turn, is_ranked, is_tie, reached, replayed, turned }
-import ./timeline { Timeline }
+import ./timeline { Timeline, total_moves }
 import ./weight { Weight }
 
 part lemmas/ties
@@ -17,6 +17,8 @@ pub fn find_crossings(timeline: Timeline) -> List<Crossing> {
   claim is_ascending(result, timeline.from, timeline.to)
   claim are_exact(result, timeline.input)
   claim has_every_reversal(result, timeline.input, timeline.from, timeline.to)
+  claim tie_count(result) == timeline.turns.size
+    and tied_items(result) == total_moves(timeline.turns)
 
   var crossings = List<Crossing>(), order = copy timeline.first_order
   for at, turn in timeline.turns {
@@ -24,6 +26,9 @@ pub fn find_crossings(timeline: Timeline) -> List<Crossing> {
     invariant if crossings.last() is some(last) {
       last.weight.at_most(reached(timeline.from, timeline.turns[..at]))
     }
+
+    invariant tie_count(crossings) == at
+      and tied_items(crossings) == total_moves(timeline.turns[..at])
 
     // Every pair that has reversed so far has been reported.
     invariant accounts_for(crossings, order, timeline.from)
@@ -54,6 +59,8 @@ fn add_tie(
   }
 
   claim keeps_meetings(old crossings, crossings)
+  claim tie_count(crossings) == tie_count(old crossings) + 1
+  claim tied_items(crossings) == tied_items(old crossings) + (old tie).before.size
 
   if edit crossings.last() is some(crossing) and crossing.weight == weight {
     proof equal_weights_tie_alike(tie, input, weight, crossing.weight)
@@ -126,4 +133,13 @@ spec fn meet(crossings: [Crossing], a: Size, b: Size) -> Bool {
   any crossing in crossings {
     any tie in crossing.ties { tie.before.has(a) and tie.before.has(b) }
   }
+}
+
+pub spec fn tie_count(crossings: [Crossing]) -> Int {
+  crossings.sum(crossing => crossing.ties.size)
+}
+
+// The total size of the ties.
+pub spec fn tied_items(crossings: [Crossing]) -> Int {
+  crossings.sum(crossing => crossing.ties.sum(tie => tie.before.size))
 }

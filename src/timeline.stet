@@ -4,7 +4,7 @@ import ./sweep { Turn, is_ranked, is_sweep, replayed }
 import ./weight { Weight }
 
 // A snapshot is saved once the turns since the last one have moved this many times as many entries
-// as there are items. So snapshots take less memory than the turns, and a replay takes linear time.
+// as there are items. So snapshots grow only as the ties do, and a replay takes linear time.
 const moves_per_item = 8
 
 pub type Timeline {
@@ -19,12 +19,28 @@ pub type Timeline {
   claim is_permutation(@first_order, @input) and is_ranked(@first_order, @from)
   claim @from.at_most(@to) and is_sweep(@first_order, @from, @turns, @to)
   claim every snapshot in @snapshots { snapshot.is_of(@first_order, @turns) }
+  claim are_sparse(@snapshots, @turns)
 
 // The order after this many turns.
 data Snapshot { done: Size, order: List<Entry> }
 
 spec fn Snapshot.is_of(self, first_order: [Entry], turns: [Turn]) -> Bool {
   @done <= turns.size and @order == replayed(first_order, turns[..@done])
+}
+
+// The snapshots hold at most one entry for every eight that the turns move. The limit is written
+// out, so that changing `moves_per_item` can't loosen it.
+spec fn are_sparse(snapshots: [Snapshot], turns: [Turn]) -> Bool {
+  8 * snapshots.sum(snapshot => snapshot.order.size) <= total_moves(turns)
+}
+
+pub spec fn total_moves(turns: [Turn]) -> Int { turns.sum(turn => turn.end - turn.start) }
+
+// How many entries the timeline keeps, in its first order and its snapshots.
+pub spec fn Timeline.saved_entries(self) -> Int {
+  claim 8 * (result - @first_order.size) <= total_moves(@turns)
+
+  @first_order.size + @snapshots.sum(snapshot => snapshot.order.size)
 }
 
 pub fn Timeline.new(take entries: List<Entry>, from: Weight, to: Weight) -> Timeline {
@@ -40,10 +56,13 @@ pub fn Timeline.new(take entries: List<Entry>, from: Weight, to: Weight) -> Time
 
 fn take_snapshots(first_order: [Entry], turns: [Turn]) -> List<Snapshot> {
   claim every snapshot in result { snapshot.is_of(first_order, turns) }
+  claim are_sparse(result, turns)
 
   var snapshots = List<Snapshot>(), order = copy first_order, moves = 0
   for at, turn in turns {
     invariant order == replayed(first_order, turns[..at])
+    invariant 0 <= moves
+      and 8 * snapshots.sum(snapshot => snapshot.order.size) + moves <= total_moves(turns[..at])
 
     turn.apply(edit order)
     moves += turn.end - turn.start
