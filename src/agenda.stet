@@ -28,7 +28,7 @@ pub spec fn Agenda.due(self, place: Int) -> Weight? {
 pub fn Agenda.soonest(self) -> Meeting? {
   claim if result is some(meeting) { identical(@due(meeting.place), some(meeting.weight)) }
   claim every place in 0..@size {
-    if @due(place) is some(weight) { result is some(meeting) and meeting.weight.at_most(weight) }
+    if @due(place) is some(weight) { is_no_later(result, Meeting { place, weight }) }
   }
 
   if @size == 0 { return none }
@@ -80,7 +80,8 @@ spec fn is_winner(winner: Meeting?, left: Meeting?, right: Meeting?) -> Bool {
 
 spec fn is_no_later(first: Meeting?, second: Meeting?) -> Bool {
   b = second else return true
-  first is some(a) and a.weight.at_most(b.weight)
+  a = first else return false
+  a.weight.at_most(b.weight) and (a.place <= b.place or not b.weight.at_most(a.weight))
 }
 
 proof fn root_is_soonest(agenda: Agenda, node: Int) {
@@ -88,7 +89,15 @@ proof fn root_is_soonest(agenda: Agenda, node: Int) {
   claim is_no_later(agenda.nodes[1], agenda.nodes[node])
   decreases node
 
-  if node > 1 { root_is_soonest(agenda, node / 2) }
+  if node > 1 {
+    root_is_soonest(agenda, node / 2)
+    no_later_is_transitive(agenda.nodes[1], agenda.nodes[node / 2], agenda.nodes[node])
+  }
+}
+
+proof fn no_later_is_transitive(a: Meeting?, b: Meeting?, c: Meeting?) {
+  require is_no_later(a, b), is_no_later(b, c)
+  claim is_no_later(a, c)
 }
 
 proof fn comes_from_a_leaf(agenda: Agenda, node: Int) {

@@ -1,6 +1,6 @@
 // Describes a sweep's turns as a caller sees them.
 import ./entry { Entry, leads_between }
-import ./sweep { Turn, is_ranked, is_tie, reached, replayed, turned }
+import ./sweep { Turn, is_next_turn, reached, replayed, turned }
 import ./timeline { Timeline, total_moves }
 import ./weight { Weight }
 

@@ -1,6 +1,6 @@
 // Remembers a sweep, and recovers the order at any weight from it.
 import ./entry { Entry }
-import ./sweep { Turn, is_ranked, is_sweep, replayed }
+import ./sweep { Turn, is_ranked, is_sweep, is_turned_above, replayed }
 import ./weight { Weight }
 
 // A snapshot is saved once the turns since the last one have moved this many times as many entries
@@ -16,8 +16,9 @@ pub type Timeline {
   pub readonly input: ProofOnly<List<Entry>>,
 }
   claim every index, entry in @input { entry.index == index }
-  claim is_permutation(@first_order, @input) and is_ranked(@first_order, @from)
+  claim is_permutation(@first_order, @input) and is_turned_above(@first_order, @from, 0)
   claim @from.at_most(@to) and is_sweep(@first_order, @from, @turns, @to)
+  claim is_turned_above(replayed(@first_order, @turns), @to, @first_order.size)
   claim every snapshot in @snapshots { snapshot.is_of(@first_order, @turns) }
   claim are_sparse(@snapshots, @turns)
 

@@ -1,10 +1,13 @@
 part of entry
 
 // Blends are straight lines, so the steeper of two never loses a lead as the weight rises.
-proof fn steeper_keeps_lead(a: Entry, b: Entry, low: Weight, high: Weight) {
+pub proof fn steeper_keeps_lead(a: Entry, b: Entry, low: Weight, high: Weight) {
   require a.slope() >= b.slope(), low.at_most(high)
   claim if a.blend(low) >= b.blend(low) { a.blend(high) >= b.blend(high) }
   claim if a.blend(low) > b.blend(low) { a.blend(high) > b.blend(high) }
+  claim if a.blend(low) >= b.blend(low) and a.slope() > b.slope() and not high.at_most(low) {
+    a.blend(high) > b.blend(high)
+  }
 
   (low_lead, high_lead) = (a.blend(low) - b.blend(low), a.blend(high) - b.blend(high))
   low_total = low.first_parts() + low.second_parts()
@@ -35,5 +38,28 @@ pub proof fn leads_between(a: Entry, b: Entry, low: Weight, middle: Weight, high
     steeper_keeps_lead(a, b, low, middle)
   } else {
     steeper_keeps_lead(b, a, middle, high)
+  }
+}
+
+// A weight isn't kept in lowest terms, so one fraction can scale the blends in several ways.
+pub proof fn same_weight_same_lead(a: Entry, b: Entry, weight: Weight, equal: Weight) {
+  require weight.at_most(equal), equal.at_most(weight)
+  claim (a.blend(weight) > b.blend(weight)) == (a.blend(equal) > b.blend(equal))
+  claim (a.blend(weight) == b.blend(weight)) == (a.blend(equal) == b.blend(equal))
+
+  if a.slope() >= b.slope() {
+    steeper_keeps_lead(a, b, weight, equal)
+    steeper_keeps_lead(a, b, equal, weight)
+  } else {
+    steeper_keeps_lead(b, a, weight, equal)
+    steeper_keeps_lead(b, a, equal, weight)
+  }
+}
+
+// An entry that ties with a steeper one is due to be caught by then.
+pub proof fn caught_where_tied(a: Entry, b: Entry, due: Weight?, weight: Weight) {
+  require a.is_caught_at(b, due)
+  claim if a.blend(weight) == b.blend(weight) and a.slope() < b.slope() {
+    due is some(at) and at.at_most(weight)
   }
 }

@@ -27,9 +27,95 @@ proof fn holds_until_next_meeting(meetings: Agenda, order: [Entry], now: Weight,
   }
 }
 
-proof fn turning_a_tie_keeps_rank(order: [Entry], turn: Turn) {
-  require is_ranked(order, turn.weight), is_tie(order, turn)
-  claim is_ranked(turned(order, turn), turn.weight)
+// Neighbors that tie with no meeting to come have already passed each other.
+proof fn ties_without_meetings_are_turned(
+  meetings: Agenda,
+  order: [Entry],
+  weight: Weight,
+  count: Int,
+) {
+  require 0 <= count <= order.size, is_ranked(order, weight)
+  require every place in 0..order.size { is_scheduled(meetings, order, place) }
+  require every place in 0..count - 1 {
+    if meetings.due(place) is some(due) { not due.at_most(weight) }
+  }
+
+  claim every lower in 0..count {
+    every upper in 0..lower {
+      if order[upper].blend(weight) == order[lower].blend(weight) {
+        order[upper].slope() >= order[lower].slope()
+      }
+    }
+  }
+
+  decreases count
+
+  if count >= 2 {
+    ties_without_meetings_are_turned(meetings, order, weight, count - 1)
+    caught_where_tied(order[count - 2], order[count - 1], meetings.due(count - 2), weight)
+  }
+}
+
+// The soonest meeting is at a higher weight than the last turn, or else further down.
+proof fn next_tie_is_unturned(
+  meetings: Agenda,
+  order: [Entry],
+  now: Weight,
+  done: Int,
+  turn: Turn,
+) {
+  require meetings.size == order.size, is_turned_above(order, now, done), now.at_most(turn.weight)
+  require every place in 0..order.size { is_scheduled(meetings, order, place) }
+  require is_ranked(order, turn.weight), is_whole_tie(order, turn)
+  require meetings.soonest() is some(next)
+    and identical(next.weight, turn.weight)
+    and turn.start <= next.place < turn.end - 1
+    and cross_at(order, next.place, turn.weight)
+
+  claim is_next_turn(order, turn)
+  claim if turn.weight.at_most(now) { done <= turn.start }
+
+  ties_without_meetings_are_turned(meetings, order, turn.weight, turn.start)
+  if turn.weight.at_most(now) {
+    same_weight_same_turns(order, now, turn.weight, done)
+  } else {
+    later_ties_are_unturned(order, now, turn.weight)
+  }
+}
+
+pub proof fn same_weight_same_turns(order: [Entry], weight: Weight, equal: Weight, place: Int) {
+  require is_turned_above(order, weight, place), weight.at_most(equal), equal.at_most(weight)
+  claim is_turned_above(order, equal, place)
+
+  prove every lower in 0..order.size {
+    every upper in 0..lower {
+      (order[upper].blend(equal) - order[lower].blend(equal)).sign()
+        == (order[upper].blend(weight) - order[lower].blend(weight)).sign()
+    }
+  } by {
+    same_weight_same_lead(order[upper], order[lower], weight, equal)
+  }
+}
+
+proof fn later_ties_are_unturned(order: [Entry], now: Weight, later: Weight) {
+  require is_ranked(order, now), is_ranked(order, later), not later.at_most(now)
+  claim is_turned_above(order, later, 0)
+
+  prove every lower in 0..order.size {
+    every upper in 0..lower {
+      if order[upper].slope() > order[lower].slope() {
+        order[upper].blend(later) > order[lower].blend(later)
+      }
+    }
+  } by {
+    steeper_keeps_lead(order[upper], order[lower], now, later)
+  }
+}
+
+pub proof fn turning_a_tie_keeps_rank(order: [Entry], turn: Turn) {
+  require is_next_turn(order, turn)
+  claim is_turned_above(turned(order, turn), turn.weight, turn.end)
+  claim is_whole_tie(turned(order, turn), turn)
 }
 
 proof fn sweep_runs_forward(first_order: [Entry], from: Weight, turns: [Turn], to: Weight) {
@@ -50,7 +136,7 @@ pub proof fn sweep_prefix(
 ) {
   require is_sweep(first_order, from, turns, to), 0 <= count < turns.size
   claim is_sweep(first_order, from, turns[..count], turns[count].weight)
-  claim is_tie(replayed(first_order, turns[..count]), turns[count])
+  claim is_next_turn(replayed(first_order, turns[..count]), turns[count])
   claim from.at_most(turns[count].weight) and turns[count].weight.at_most(to)
 
   last = turns.size - 1

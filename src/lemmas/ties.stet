@@ -37,7 +37,7 @@ proof fn next_turn_is_a_tie(timeline: Timeline, at: Int, crossings: [Crossing]) 
     entry.blend(turn.weight) == order[turn.start].blend(turn.weight)
   }
 
-  claim is_tie(order, turn)
+  claim is_next_turn(order, turn)
 
   sweep.sweep_prefix(timeline.first_order, timeline.from, timeline.turns, timeline.to, at)
   sweep.replay_keeps_entries(timeline.first_order, timeline.turns[..at])
