@@ -5,6 +5,8 @@
 
 pub module
 
+must terminate
+
 import ./src/entry
 import ./src/ties
 import ./src/timeline { Timeline }

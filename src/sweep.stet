@@ -6,7 +6,7 @@ import ./entry {
 }
 import ./weight { Weight }
 
-part lemmas/sweep
+part lemmas/sweep, lemmas/progress
 
 // The items in places start..end tie at this weight, and leave it in the opposite order. Reversing
 // them at once takes one step, where swapping each pair would take a step for every pair.
@@ -48,11 +48,16 @@ pub fn find_turns(first_order: [Entry], from: Weight, to: Weight) -> List<Turn> 
     // The agenda is never stale, so its soonest meeting is the next change of order.
     invariant every place in 0..order.size { is_scheduled(meetings, order, place) }
 
+    // A turn either reaches a new weight, where some pair meets, or is further down the order.
+    decreases (pairs_to_meet(first_order, reached(from, turns)), order.size - turned_places(turns))
+
     proof no_meeting_is_overdue(meetings, order, reached(from, turns), meeting.place)
     proof holds_until_next_meeting(meetings, order, reached(from, turns), meeting.weight)
     prove is_sweep(first_order, from, turns, meeting.weight)
     turn = tie_around(order, meeting.place, meeting.weight)
     proof next_tie_is_unturned(meetings, order, reached(from, turns), turned_places(turns), turn)
+    proof replay_keeps_entries(first_order, turns)
+    proof fewer_pairs_to_meet(first_order, order, meeting.place, reached(from, turns), turn.weight)
     proof turning_a_tie_keeps_rank(order, turn)
     turn.apply(edit order)
     schedule(edit meetings, order, turn.start, turn.end)
