@@ -19,6 +19,21 @@ pub spec fn Entry.ranks_above(self, other: Entry, weight: Weight) -> Bool {
     or (@blend(weight) == other.blend(weight) and @index < other.index)
 }
 
+// A weight itself, or the weights on one side of it that are nearer than any other crossing.
+pub type Side = just_below | at | just_above
+
+// Like `ranks_above`, but beside a weight, the slopes decide a tie before input order does.
+internal spec fn Entry.is_ahead_of(self, other: Entry, weight: Weight, side: Side) -> Bool {
+  if @blend(weight) != other.blend(weight) { return @blend(weight) > other.blend(weight) }
+  if side is :at or @slope() == other.slope() { return @index < other.index }
+  if side is :just_below { @slope() < other.slope() } else { @slope() > other.slope() }
+}
+
+// Each entry has its own position as its index, as the input does.
+pub spec fn is_numbered(entries: [Entry]) -> Bool {
+  every index, entry in entries { entry.index == index }
+}
+
 // Whether this entry has the higher blend. A blend can overflow an i128, so this weighs the lead in
 // one score against the deficit in the other.
 pub fn Entry.outscores(self, other: Entry, weight: Weight) -> Bool {

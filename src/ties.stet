@@ -1,6 +1,6 @@
 // Describes a sweep's turns as a caller sees them.
-import ./entry { Entry, leads_between }
-import ./sweep { Turn, is_next_turn, reached, replayed, turned }
+import ./entry { Entry, Side, is_numbered, same_weight_same_lead }
+import ./sweep { Turn, is_next_turn, is_whole_tie, reached, replayed, turned }
 import ./timeline { Timeline, total_moves }
 import ./weight { Weight }
 
@@ -34,8 +34,10 @@ pub fn find_crossings(timeline: Timeline) -> List<Crossing> {
     invariant accounts_for(crossings, order, timeline.from)
 
     spec earlier = crossings
-    proof next_turn_is_a_tie(timeline, at, crossings)
-    tie = describe(order, turn)
+    proof timeline.turn_is_next(at)
+    proof crossings_stay_in_order(timeline, at, crossings)
+    tie = describe(order, turn, timeline.input)
+    proof described_tie_is_exact(tie, order, turn, timeline.input)
     add_tie(edit crossings, turn.weight, tie, timeline.input)
     proof turn_is_accounted_for(earlier, crossings, order, turn, timeline.from)
     turn.apply(edit order)
@@ -71,19 +73,23 @@ fn add_tie(
 }
 
 // The order may be the one just before the turn or just after it.
-pub fn describe(order: [Entry], turn: Turn) -> Tie {
+pub fn describe(order: [Entry], turn: Turn, input: ProofOnly<List<Entry>>) -> Tie {
   require turn.end <= order.size
+  proved require is_numbered(input) and is_permutation(order, input) and is_whole_tie(order, turn)
+  claim result.place == turn.start
   claim result.before.size == turn.end - turn.start and result.after.size == result.before.size
-  claim every entry in order[turn.start..turn.end] { result.before.has(entry.index) }
-  claim every item in result.before {
-    any entry in order[turn.start..turn.end] { entry.index == item }
-  }
+  claim lists_tie(result.before, input, order[turn.start], turn.weight, :just_below)
+  claim lists_tie(result.after, input, order[turn.start], turn.weight, :just_above)
 
   tied = order[turn.start..turn.end]
+  arriving = tied.sorted_by(entry => (entry.slope(), entry.index))
+  leaving = tied.sorted_by(entry => (-entry.slope(), entry.index))
+  proof sorting_lists_a_tie(arriving, order, turn, input, :just_below)
+  proof sorting_lists_a_tie(leaving, order, turn, input, :just_above)
   Tie {
     place: turn.start,
-    before: tied.sorted_by(entry => (entry.slope(), entry.index)).map(entry => entry.index),
-    after: tied.sorted_by(entry => (-entry.slope(), entry.index)).map(entry => entry.index),
+    before: arriving.map(entry => entry.index),
+    after: leaving.map(entry => entry.index),
   }
 }
 
@@ -95,22 +101,49 @@ pub spec fn is_ascending(crossings: [Crossing], from: Weight, to: Weight) -> Boo
     and every at in 1..crossings.size { not crossings[at].weight.at_most(crossings[at - 1].weight) }
 }
 
-// Each crossing has a tie. A tie's items have the same blend at that weight, and not at all
-// weights.
+// Each crossing has a tie, and all that its ties say is right.
 pub spec fn are_exact(crossings: [Crossing], input: [Entry]) -> Bool {
   every crossing in crossings {
     crossing.ties.size > 0 and every tie in crossing.ties { tie.is_exact(input, crossing.weight) }
   }
 }
 
+// A tie has just the items with some blend, which aren't all identical, and starts at the place
+// below all the higher blends.
 spec fn Tie.is_exact(self, input: [Entry], weight: Weight) -> Bool {
-  (every a in @before { a < input.size })
-    and (any a in @before {
-      any b in @before { input[a].slope() != input[b].slope() }
-    })
-    and every a in @before {
-      every b in @before { input[a].blend(weight) == input[b].blend(weight) }
+  item = @before.first() else return false
+  first = input.get(item) else return false
+  lists_tie(@before, input, first, weight, :just_below)
+    and lists_tie(@after, input, first, weight, :just_above)
+    and @place == count_above(input, first, weight)
+    and any entry in input {
+      entry.blend(weight) == first.blend(weight) and entry.slope() != first.slope()
     }
+}
+
+// The items are all those that tie with a member, in their order on one side of the weight.
+pub spec fn lists_tie(
+  items: [Size],
+  input: [Entry],
+  member: Entry,
+  weight: Weight,
+  side: Side,
+) -> Bool {
+  (every item in items {
+    item < input.size and input[item].blend(weight) == member.blend(weight)
+  })
+    and (every entry in input {
+      if entry.blend(weight) == member.blend(weight) { items.has(entry.index) }
+    })
+    and every lower in 0..items.size {
+      every upper in 0..lower {
+        input[items[upper]].is_ahead_of(input[items[lower]], weight, side)
+      }
+    }
+}
+
+pub spec fn count_above(entries: [Entry], member: Entry, weight: Weight) -> Int {
+  entries.count(entry => entry.blend(weight) > member.blend(weight))
 }
 
 // If one item is ahead at the start and the other at the end, some tie has both.

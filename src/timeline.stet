@@ -1,6 +1,6 @@
 // Remembers a sweep, and recovers the order at any weight from it.
-import ./entry { Entry }
-import ./sweep { Turn, is_ranked, is_sweep, is_turned_above, replayed }
+import ./entry { Entry, is_numbered }
+import ./sweep { Turn, is_next_turn, is_ranked, is_sweep, is_turned_above, reached, replayed }
 import ./weight { Weight }
 
 // A snapshot is saved once the turns since the last one have moved this many times as many entries
@@ -15,7 +15,7 @@ pub type Timeline {
   snapshots: List<Snapshot>,
   pub readonly input: ProofOnly<List<Entry>>,
 }
-  claim every index, entry in @input { entry.index == index }
+  claim is_numbered(@input)
   claim is_permutation(@first_order, @input) and is_turned_above(@first_order, @from, 0)
   claim @from.at_most(@to) and is_sweep(@first_order, @from, @turns, @to)
   claim is_turned_above(replayed(@first_order, @turns), @to, @first_order.size)
@@ -45,7 +45,7 @@ pub spec fn Timeline.saved_entries(self) -> Int {
 }
 
 pub fn Timeline.new(take entries: List<Entry>, from: Weight, to: Weight) -> Timeline {
-  proved require from.at_most(to) and every index, entry in entries { entry.index == index }
+  proved require from.at_most(to) and is_numbered(entries)
   claim result.input == old entries and identical(result.from, from) and identical(result.to, to)
 
   spec input = entries
@@ -103,6 +103,21 @@ fn Timeline.order_after(self, count: Size) -> List<Entry> {
   }
 
   order
+}
+
+// What a replay knows as it comes to a turn.
+pub proof fn Timeline.turn_is_next(self, at: Int) {
+  require 0 <= at < @turns.size
+
+  spec (turn, order) = (@turns[at], replayed(@first_order, @turns[..at]))
+  claim is_next_turn(order, turn) and is_permutation(order, @input)
+  claim is_permutation(replayed(@first_order, @turns[..at + 1]), @input)
+  claim reached(@from, @turns[..at]).at_most(turn.weight)
+  claim @from.at_most(turn.weight) and turn.weight.at_most(@to)
+
+  sweep.sweep_prefix(@first_order, @from, @turns, @to, at)
+  sweep.replay_keeps_entries(@first_order, @turns[..at])
+  sweep.replay_keeps_entries(@first_order, @turns[..at + 1])
 }
 
 // Puts each run of equal blends in input order.

@@ -1,4 +1,5 @@
 // Finds the ranges of weights over which items hold one of the top places.
+import ./sweep { replayed }
 import ./timeline { Timeline }
 import ./ties
 import ./weight { Weight }
@@ -32,12 +33,16 @@ pub fn find_stays(timeline: Timeline, count: Size) -> List<Stay> {
   }
 
   var order = copy timeline.first_order
-  for turn in timeline.turns {
+  for at, turn in timeline.turns {
+    invariant order == replayed(timeline.first_order, timeline.turns[..at])
+
+    proof timeline.turn_is_next(at)
+    proof sweep.turning_a_tie_keeps_rank(order, turn)
     turn.apply(edit order)
 
     // Only a tie that straddles the cutoff can change who is above it.
     if not (turn.start < count < turn.end) { continue }
-    tie = ties.describe(order, turn)
+    tie = ties.describe(order, turn, timeline.input)
     seats = count - turn.start
     holders = tie.before.sorted()[..seats]
     if turn.weight != timeline.from {

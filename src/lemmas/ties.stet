@@ -18,41 +18,87 @@ spec fn keeps_meetings(earlier: [Crossing], later: [Crossing]) -> Bool {
   }
 }
 
-proof fn next_turn_is_a_tie(timeline: Timeline, at: Int, crossings: [Crossing]) {
+proof fn crossings_stay_in_order(timeline: Timeline, at: Int, crossings: [Crossing]) {
   require 0 <= at < timeline.turns.size
 
-  spec turn = timeline.turns[at]
-  spec order = replayed(timeline.first_order, timeline.turns[..at])
   spec since = reached(timeline.from, timeline.turns[..at])
-  claim timeline.from.at_most(turn.weight) and turn.weight.at_most(timeline.to)
   claim if crossings.last() is some(last) and last.weight.at_most(since) {
-    last.weight.at_most(turn.weight)
+    last.weight.at_most(timeline.turns[at].weight)
   }
 
-  claim every entry in order {
-    entry.index < timeline.input.size and timeline.input[entry.index] == entry
+  timeline.turn_is_next(at)
+}
+
+// An order has each entry of the input, once.
+pub proof fn order_has_the_input(order: [Entry], input: [Entry]) {
+  require is_numbered(input), is_permutation(order, input)
+  claim every entry in order { entry.index < input.size and input[entry.index] == entry }
+  claim every entry in input { order.has(entry) }
+  claim order.all_distinct(entry => entry.index)
+
+  permutation_has_same_items(order, input)
+  permutation_distinct(order, input, entry => entry.index)
+}
+
+pub proof fn sorting_lists_a_tie(
+  sorted: [Entry],
+  order: [Entry],
+  turn: Turn,
+  input: [Entry],
+  side: Side,
+) {
+  require is_numbered(input), is_permutation(order, input), is_whole_tie(order, turn)
+  require is_permutation(sorted, order[turn.start..turn.end])
+  require every lower in 0..sorted.size {
+    every upper in 0..lower {
+      not sorted[lower].is_ahead_of(sorted[upper], turn.weight, side)
+    }
   }
 
-  claim turn.end <= order.size and every entry in order[turn.start..turn.end] {
-    entry.blend(turn.weight) == order[turn.start].blend(turn.weight)
-  }
+  claim lists_tie(sorted.map(entry => entry.index), input, order[turn.start], turn.weight, side)
 
-  claim is_next_turn(order, turn)
+  order_has_the_input(order, input)
+  permutation_has_same_items(sorted, order[turn.start..turn.end])
+  permutation_distinct(sorted, order[turn.start..turn.end], entry => entry.index)
+}
 
-  sweep.sweep_prefix(timeline.first_order, timeline.from, timeline.turns, timeline.to, at)
-  sweep.replay_keeps_entries(timeline.first_order, timeline.turns[..at])
-  permutation_has_same_items(order, timeline.input)
+pub proof fn tie_starts_below_higher_blends(order: [Entry], turn: Turn, input: [Entry]) {
+  require is_permutation(order, input), is_whole_tie(order, turn)
+  claim count_above(input, order[turn.start], turn.weight) == turn.start
+
+  member = order[turn.start]
+  prove count_above(order[..turn.start], member, turn.weight) == turn.start
+  prove count_above(order[turn.start..], member, turn.weight) == 0
+  prove count_above(order, member, turn.weight) == turn.start
+}
+
+proof fn described_tie_is_exact(tie: Tie, order: [Entry], turn: Turn, input: [Entry]) {
+  require is_numbered(input), is_permutation(order, input), is_next_turn(order, turn)
+  require tie.place == turn.start
+  require lists_tie(tie.before, input, order[turn.start], turn.weight, :just_below)
+  require lists_tie(tie.after, input, order[turn.start], turn.weight, :just_above)
+  claim tie.is_exact(input, turn.weight)
+  claim every place in turn.start..turn.end { tie.before.has(order[place].index) }
+
+  order_has_the_input(order, input)
+  tie_starts_below_higher_blends(order, turn, input)
+  prove tie.before.has(order[turn.start].index)
+  prove count_above(input, input[tie.before[0]], turn.weight) == turn.start
 }
 
 proof fn equal_weights_tie_alike(tie: Tie, input: [Entry], weight: Weight, equal: Weight) {
   require tie.is_exact(input, weight), weight.at_most(equal), equal.at_most(weight)
   claim tie.is_exact(input, equal)
 
-  prove every a in tie.before {
-    every b in tie.before { input[a].blend(equal) >= input[b].blend(equal) }
+  first = input[tie.before[0]]
+  prove every entry in input {
+    (entry.blend(weight) > first.blend(weight)) == (entry.blend(equal) > first.blend(equal))
+      and (entry.blend(weight) == first.blend(weight)) == (entry.blend(equal) == first.blend(equal))
   } by {
-    leads_between(input[a], input[b], weight, equal, weight)
+    same_weight_same_lead(entry, first, weight, equal)
   }
+
+  prove count_above(input, first, weight) == count_above(input, first, equal)
 }
 
 // A turn only changes the order of pairs that are both in its tie.
