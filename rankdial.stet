@@ -93,7 +93,8 @@ pub fn Ranking.order_at(self, weight: Weight) -> List<Size> fails OutsideRange {
 // Returns each weight at which items with different scores tie, from the lowest to the highest.
 pub fn Ranking.crossings(self) -> List<Crossing> {
   claim ties.is_ascending(result, @bounds().0, @bounds().1)
-  claim ties.are_exact(result, @entries())
+  claim ties.are_exact(result, @entries()) and ties.go_top_down(result)
+  claim ties.has_every_tie(result, @entries(), @bounds().0, @bounds().1)
   claim ties.has_every_reversal(result, @entries(), @bounds().0, @bounds().1)
 
   // A ranking's memory is in proportion to its items and these crossings.

@@ -1,6 +1,6 @@
 // Describes a sweep's turns as a caller sees them.
-import ./entry { Entry, Side, is_numbered, same_weight_same_lead }
-import ./sweep { Turn, is_next_turn, is_whole_tie, reached, replayed, turned }
+import ./entry { Entry, Side, is_numbered, same_weight_same_lead, steeper_keeps_lead }
+import ./sweep { Turn, is_next_turn, is_whole_tie, reached, replayed, turned, turned_places }
 import ./timeline { Timeline, total_moves }
 import ./weight { Weight }
 
@@ -15,7 +15,8 @@ pub data Tie { place: Size, before: List<Size>, after: List<Size> }
 
 pub fn find_crossings(timeline: Timeline) -> List<Crossing> {
   claim is_ascending(result, timeline.from, timeline.to)
-  claim are_exact(result, timeline.input)
+  claim are_exact(result, timeline.input) and go_top_down(result)
+  claim has_every_tie(result, timeline.input, timeline.from, timeline.to)
   claim has_every_reversal(result, timeline.input, timeline.from, timeline.to)
   claim tie_count(result) == timeline.turns.size
     and tied_items(result) == total_moves(timeline.turns)
@@ -25,7 +26,10 @@ pub fn find_crossings(timeline: Timeline) -> List<Crossing> {
     invariant order == replayed(timeline.first_order, timeline.turns[..at])
     invariant if crossings.last() is some(last) {
       last.weight.at_most(reached(timeline.from, timeline.turns[..at]))
+        and every tie in last.ties { tie.place < turned_places(timeline.turns[..at]) }
     }
+
+    invariant go_top_down(crossings)
 
     invariant tie_count(crossings) == at
       and tied_items(crossings) == total_moves(timeline.turns[..at])
@@ -44,6 +48,7 @@ pub fn find_crossings(timeline: Timeline) -> List<Crossing> {
   }
 
   proof last_order_shows_every_reversal(timeline, crossings)
+  proof last_order_shows_every_tie(timeline, crossings)
   crossings
 }
 
@@ -55,7 +60,14 @@ fn add_tie(
   input: ProofOnly<List<Entry>>,
 ) {
   proved require are_exact(crossings, input) and tie.is_exact(input, weight)
-  claim are_exact(crossings, input)
+  proved require go_top_down(crossings)
+  proved require if crossings.last() is some(last) and last.weight == weight {
+    every above in last.ties { above.place < tie.place }
+  }
+
+  claim are_exact(crossings, input) and go_top_down(crossings)
+  claim crossings.last() is some(last)
+    and every above in last.ties { above.place <= (old tie).place }
   claim every a in (old tie).before {
     every b in (old tie).before { meet(crossings, a, b) }
   }
@@ -146,6 +158,31 @@ pub spec fn count_above(entries: [Entry], member: Entry, weight: Weight) -> Int 
   entries.count(entry => entry.blend(weight) > member.blend(weight))
 }
 
+// Each crossing's ties start at lower and lower places, so none is listed twice.
+pub spec fn go_top_down(crossings: [Crossing]) -> Bool {
+  every crossing in crossings {
+    every lower in 0..crossing.ties.size {
+      every upper in 0..lower { crossing.ties[upper].place < crossing.ties[lower].place }
+    }
+  }
+}
+
+// If items with different scores tie anywhere in the range, even at an end, some tie has both.
+pub spec fn has_every_tie(crossings: [Crossing], input: [Entry], from: Weight, to: Weight) -> Bool {
+  every weight: Weight {
+    every a in input {
+      every b in input {
+        if from.at_most(weight)
+            and weight.at_most(to)
+            and a.blend(weight) == b.blend(weight)
+            and a.slope() != b.slope() {
+          meet(crossings, a.index, b.index)
+        }
+      }
+    }
+  }
+}
+
 // If one item is ahead at the start and the other at the end, some tie has both.
 pub spec fn has_every_reversal(
   crossings: [Crossing],
@@ -162,7 +199,7 @@ pub spec fn has_every_reversal(
   }
 }
 
-spec fn meet(crossings: [Crossing], a: Size, b: Size) -> Bool {
+pub spec fn meet(crossings: [Crossing], a: Size, b: Size) -> Bool {
   any crossing in crossings {
     any tie in crossing.ties { tie.before.has(a) and tie.before.has(b) }
   }

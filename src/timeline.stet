@@ -1,6 +1,8 @@
 // Remembers a sweep, and recovers the order at any weight from it.
 import ./entry { Entry, is_numbered }
-import ./sweep { Turn, is_next_turn, is_ranked, is_sweep, is_turned_above, reached, replayed }
+import ./sweep {
+  Turn, is_next_turn, is_ranked, is_sweep, is_turned_above, reached, replayed, turned_places,
+}
 import ./weight { Weight }
 
 // A snapshot is saved once the turns since the last one have moved this many times as many entries
@@ -114,6 +116,16 @@ pub proof fn Timeline.turn_is_next(self, at: Int) {
   claim is_permutation(replayed(@first_order, @turns[..at + 1]), @input)
   claim reached(@from, @turns[..at]).at_most(turn.weight)
   claim @from.at_most(turn.weight) and turn.weight.at_most(@to)
+  claim if turn.weight.at_most(reached(@from, @turns[..at])) {
+    turned_places(@turns[..at]) <= turn.start
+  }
+
+  if at > 0 {
+    sweep.sweep_prefix(@first_order, @from, @turns, @to, at - 1)
+    sweep.turning_a_tie_keeps_rank(replayed(@first_order, @turns[..at - 1]), @turns[at - 1])
+    sweep.sweep_prefix(@first_order, @from, @turns, @to, at)
+    sweep.turns_go_down(order, @turns[at - 1].weight, @turns[at - 1].end, turn)
+  }
 
   sweep.sweep_prefix(@first_order, @from, @turns, @to, at)
   sweep.replay_keeps_entries(@first_order, @turns[..at])

@@ -118,6 +118,14 @@ pub proof fn turning_a_tie_keeps_rank(order: [Entry], turn: Turn) {
   claim is_whole_tie(turned(order, turn), turn)
 }
 
+// A tie can't be turned twice at one weight.
+pub proof fn turns_go_down(order: [Entry], now: Weight, done: Int, turn: Turn) {
+  require is_turned_above(order, now, done), now.at_most(turn.weight), is_next_turn(order, turn)
+  claim if turn.weight.at_most(now) { done <= turn.start }
+
+  if turn.weight.at_most(now) { same_weight_same_turns(order, now, turn.weight, done) }
+}
+
 proof fn sweep_runs_forward(first_order: [Entry], from: Weight, turns: [Turn], to: Weight) {
   require is_sweep(first_order, from, turns, to)
   claim from.at_most(to)

@@ -4,10 +4,15 @@ part of ties
 spec fn accounts_for(crossings: [Crossing], order: [Entry], from: Weight) -> Bool {
   every lower in 0..order.size {
     every upper in 0..lower {
-      order[upper].blend(from) >= order[lower].blend(from)
+      arrives_no_lower(order[upper], order[lower], from)
         or meet(crossings, order[lower].index, order[upper].index)
     }
   }
+}
+
+spec fn arrives_no_lower(a: Entry, b: Entry, weight: Weight) -> Bool {
+  a.blend(weight) > b.blend(weight)
+    or (a.blend(weight) == b.blend(weight) and a.slope() <= b.slope())
 }
 
 spec fn keeps_meetings(earlier: [Crossing], later: [Crossing]) -> Bool {
@@ -122,4 +127,32 @@ proof fn last_order_shows_every_reversal(timeline: Timeline, crossings: [Crossin
   claim has_every_reversal(crossings, timeline.input, timeline.from, timeline.to)
 
   sweep.replay_keeps_entries(timeline.first_order, timeline.turns)
+}
+
+// Of two entries that tie in the range, the steeper one starts below and ends above.
+proof fn last_order_shows_every_tie(timeline: Timeline, crossings: [Crossing]) {
+  require accounts_for(crossings, replayed(timeline.first_order, timeline.turns), timeline.from)
+  claim has_every_tie(crossings, timeline.input, timeline.from, timeline.to)
+
+  sweep.replay_keeps_entries(timeline.first_order, timeline.turns)
+  order = replayed(timeline.first_order, timeline.turns)
+  permutation_has_same_items(order, timeline.input)
+  prove every weight: Weight {
+    every lower in 0..order.size {
+      every upper in 0..lower {
+        if timeline.from.at_most(weight)
+            and weight.at_most(timeline.to)
+            and order[upper].blend(weight) == order[lower].blend(weight)
+            and order[upper].slope() != order[lower].slope() {
+          meet(crossings, order[lower].index, order[upper].index)
+        }
+      }
+    }
+  } by {
+    if order[upper].slope() > order[lower].slope() {
+      steeper_keeps_lead(order[upper], order[lower], timeline.from, weight)
+    } else {
+      steeper_keeps_lead(order[lower], order[upper], weight, timeline.to)
+    }
+  }
 }
