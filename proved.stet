@@ -1,7 +1,10 @@
 // The package's main promises, stated as a caller would, in plain arithmetic on the caller's own
 // items. This file is only here for its proofs.
-import ./rankdial { Entry, Weight }
-import ./src/entry { leads_between }
+import ./rankdial { Crossing, Entry, Tie, Weight }
+import ./src/entry { leads_between, steeper_keeps_lead, tie_only_once }
+import ./src/ties
+
+part src/lemmas/proved
 
 pub data Item { first: Int, second: Int }
 
@@ -67,3 +70,94 @@ pub proof fn a_pair_reverses_at_most_once(
   y = Entry { index: b, first: items[b].first, second: items[b].second }
   leads_between(x, y, low, middle, high)
 }
+
+pub fn reported_crossings(items: [Item], from: Weight, to: Weight) -> List<Crossing> {
+  claim succeeds == from.at_most(to)
+  claim if succeeds { are_as_sorted(result, items) }
+  claim if succeeds { misses_no_tie(result, items, from, to) }
+  claim if succeeds { reports_no_pair_twice(result, items) }
+
+  ranking = rankdial.rank(items, item => item.first, item => item.second, from, to)
+  crossings = ranking.crossings()
+  prove every crossing in crossings {
+    every tie in crossing.ties { is_as_sorted(tie, items, crossing.weight) }
+  } by {
+    exact_tie_is_as_sorted(tie, items, ranking.entries(), crossing.weight)
+  }
+
+  proof pairs_tie_once(crossings, items, ranking.entries(), from, to)
+  proof every_tie_is_found(crossings, items, ranking.entries(), from, to)
+  crossings
+}
+
+spec fn are_as_sorted(crossings: [Crossing], items: [Item]) -> Bool {
+  every crossing in crossings {
+    every tie in crossing.ties { is_as_sorted(tie, items, crossing.weight) }
+  }
+}
+
+// A tie has all the items with one blend, and starts below those with a higher one. `before` is how
+// a direct sort orders them at every lower weight, and `after` at every higher one.
+spec fn is_as_sorted(tie: Tie, items: [Item], at: Weight) -> Bool {
+  first = tie.before.first() else return false
+  member = items.get(first) else return false
+  (every index in tie.before + tie.after { index < items.size })
+    and (every index, item in items {
+      is_tied = blend(item, at) == blend(member, at)
+      tie.before.has(index) == is_tied and tie.after.has(index) == is_tied
+    })
+    and tie.place == items.count(item => blend(item, at) > blend(member, at))
+    and every weight: Weight {
+      (at.at_most(weight) or is_sorted_at(tie.before, items, weight))
+        and (weight.at_most(at) or is_sorted_at(tie.after, items, weight))
+    }
+}
+
+spec fn is_sorted_at(order: [Size], items: [Item], weight: Weight) -> Bool {
+  every lower in 0..order.size {
+    every upper in 0..lower { sorts_before(items, order[upper], order[lower], weight) }
+  }
+}
+
+// Items that differ, and tie at a weight in the range, are in one tie of the crossing at that
+// weight.
+spec fn misses_no_tie(crossings: [Crossing], items: [Item], from: Weight, to: Weight) -> Bool {
+  every weight: Weight {
+    every a in 0..items.size {
+      every b in 0..items.size {
+        if from.at_most(weight) and weight.at_most(to) and cross_at(items[a], items[b], weight) {
+          any crossing in crossings {
+            crossing.weight.at_most(weight)
+              and weight.at_most(crossing.weight)
+              and any tie in crossing.ties { has_pair(tie, a, b) }
+          }
+        }
+      }
+    }
+  }
+}
+
+// If two ties have the same pair of different items, they're the same tie of the same crossing.
+spec fn reports_no_pair_twice(crossings: [Crossing], items: [Item]) -> Bool {
+  every a in 0..items.size {
+    every b in 0..items.size {
+      every i, one in crossings {
+        every j, other in crossings {
+          every k, this in one.ties {
+            every l, that in other.ties {
+              if items[a] != items[b] and has_pair(this, a, b) and has_pair(that, a, b) {
+                i == j and k == l
+              }
+            }
+          }
+        }
+      }
+    }
+  }
+}
+
+spec fn cross_at(a: Item, b: Item, weight: Weight) -> Bool {
+  a != b and blend(a, weight) == blend(b, weight)
+}
+
+spec fn has_pair(tie: Tie, a: Size, b: Size) -> Bool { tie.before.has(a) and tie.before.has(b) }

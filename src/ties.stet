@@ -122,7 +122,7 @@ pub spec fn are_exact(crossings: [Crossing], input: [Entry]) -> Bool {
 
 // A tie has just the items with some blend, which aren't all identical, and starts at the place
 // below all the higher blends.
-spec fn Tie.is_exact(self, input: [Entry], weight: Weight) -> Bool {
+pub spec fn Tie.is_exact(self, input: [Entry], weight: Weight) -> Bool {
   item = @before.first() else return false
   first = input.get(item) else return false
   lists_tie(@before, input, first, weight, :just_below)

@@ -63,3 +63,23 @@ pub proof fn caught_where_tied(a: Entry, b: Entry, due: Weight?, weight: Weight)
     due is some(at) and at.at_most(weight)
   }
 }
+
+// Two straight lines meet once, unless they're the same line.
+pub proof fn tie_only_once(a: Entry, b: Entry, weight: Weight, other: Weight) {
+  require a.blend(weight) == b.blend(weight)
+  claim (a.slope() == b.slope()) == (a.first == b.first and a.second == b.second)
+  claim (a.blend(other) == b.blend(other))
+    == (a.slope() == b.slope() or (weight.at_most(other) and other.at_most(weight)))
+
+  claim if not other.at_most(weight) {
+    (a.blend(other) > b.blend(other)) == (a.slope() > b.slope())
+  }
+
+  claim if not weight.at_most(other) {
+    (a.blend(other) > b.blend(other)) == (a.slope() < b.slope())
+  }
+
+  (steep, flat) = if a.slope() >= b.slope() { (a, b) } else { (b, a) }
+  if weight.at_most(other) { steeper_keeps_lead(steep, flat, weight, other) }
+  if other.at_most(weight) { steeper_keeps_lead(steep, flat, other, weight) }
+}
