@@ -58,6 +58,11 @@ pub spec fn Weight.at_most(self, other: Weight) -> Bool {
   @second * other.first <= other.second * @first
 }
 
+proof fn at_most_is_transitive(a: Weight, b: Weight, c: Weight) {
+  about a.at_most(b), b.at_most(c)
+  claim if a.at_most(b) and b.at_most(c) { a.at_most(c) }
+}
+
 pub Weight is Equal {
   fn equals(self, other: Weight) -> Bool { not @is_below(other) and not other.is_below(self) }
 }
