@@ -3,6 +3,7 @@
 import ./rankdial { Crossing, Entry, Tie, Weight }
 import ./src/entry { leads_between, steeper_keeps_lead, tie_only_once }
 import ./src/ties
+import ./src/top
 
 part src/lemmas/proved
 
@@ -161,3 +162,57 @@ spec fn cross_at(a: Item, b: Item, weight: Weight) -> Bool {
 }
 
 spec fn has_pair(tie: Tie, a: Size, b: Size) -> Bool { tie.before.has(a) and tie.before.has(b) }
+
+// Looks up a weight in an item's ranges.
+pub fn is_reported_in_top(
+  items: [Item],
+  from: Weight,
+  to: Weight,
+  count: Size,
+  item: Size,
+  weight: Weight,
+) -> Bool {
+  require item < items.size
+  claim succeeds == from.at_most(to)
+  claim if succeeds {
+    result
+      == (from.at_most(weight) and weight.at_most(to) and sorted_place(items, item, weight) < count)
+  }
+
+  ranking = rankdial.rank(items, each => each.first, each => each.second, from, to)
+  proof places_agree(items, ranking.entries(), item, weight, items.size)
+  ranking.top_ranges(count)[item].any(range => range.has(weight))
+}
+
+// Looks for an item among the leaders at a weight.
+pub fn is_reported_as_leader(
+  items: [Item],
+  from: Weight,
+  to: Weight,
+  item: Size,
+  weight: Weight,
+) -> Bool {
+  require item < items.size
+  claim succeeds == from.at_most(to)
+  claim if succeeds {
+    result
+      == (from.at_most(weight) and weight.at_most(to) and sorted_place(items, item, weight) == 0)
+  }
+
+  // Nobody is told that an item leads when another beats it on both scores.
+  claim if succeeds and result {
+    every other in items { not dominates(other, items[item]) }
+  }
+
+  ranking = rankdial.rank(items, each => each.first, each => each.second, from, to)
+  proof places_agree(items, ranking.entries(), item, weight, items.size)
+  proof first_place_is_not_dominated(items, item, weight)
+  leaders = ranking.leaders()
+  prove top.has_stay_at(leaders, item, weight) == ranking.is_among_top(item, 1, weight)
+  leaders.any(stay => stay.item == item and stay.range.has(weight))
+}
+
+// How many items a direct sort puts before this one.
+spec fn sorted_place(items: [Item], item: Int, weight: Weight) -> Int {
+  range_list(0, items.size).count(other => sorts_before(items, other, item, weight))
+}

@@ -107,14 +107,58 @@ pub fn Ranking.crossings(self) -> List<Crossing> {
 // Returns, at each item's index, the ranges in which it's among the best `count` items. They go
 // from low weights to high, and no two of them could be joined.
 pub fn Ranking.top_ranges(self, count: Size) -> List<List<Range>> {
+  claim result.size == @entries().size
+  claim every item, ranges in result {
+    every weight: Weight {
+      ranges.any(range => top.covers(range, weight)) == @is_among_top(item, count, weight)
+    }
+  }
+
+  claim every ranges in result { top.are_apart(ranges) }
+
+  stays = top.find_stays(@timeline, count)
   var ranges = List.filled(@timeline.first_order.size, List<Range>())
-  for stay in top.find_stays(@timeline, count) { ranges[stay.item].push(stay.range) }
+  for at, stay in stays {
+    invariant ranges.size == @entries().size
+    invariant every item in 0..ranges.size {
+      identical(ranges[item][..], top.ranges_of(stays[..at], item))
+    }
+
+    ranges[stay.item].push(stay.range)
+  }
+
+  prove every item, of_item in ranges {
+    top.are_apart(of_item) and every weight: Weight {
+      of_item.any(range => top.covers(range, weight)) == top.has_stay_at(stays, item, weight)
+    }
+  } by {
+    top.ranges_match_stays(stays, item)
+  }
+
   ranges
 }
 
 // Returns each item that ever comes first, with the range in which it does, from low weights to
 // high.
-pub fn Ranking.leaders(self) -> List<Stay> { top.find_stays(@timeline, 1) }
+pub fn Ranking.leaders(self) -> List<Stay> {
+  claim every item: Size {
+    every weight: Weight {
+      top.has_stay_at(result, item, weight) == @is_among_top(item, 1, weight)
+    }
+  }
+
+  claim top.are_tidy(result)
+
+  top.find_stays(@timeline, 1)
+}
+
+// The weight is in the range, and fewer than `count` items rank above this one there.
+pub spec fn Ranking.is_among_top(self, item: Size, count: Size, weight: Weight) -> Bool {
+  entry = @entries().get(item) else return false
+  @bounds().0.at_most(weight)
+    and weight.at_most(@bounds().1)
+    and @entries().count(other => other.ranks_above(entry, weight)) < count
+}
 
 // The scores that the items were given, in input order.
 pub spec fn Ranking.entries(self) -> [Entry] { @timeline.input }

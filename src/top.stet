@@ -34,7 +34,7 @@ pub data Stay { item: Size, range: Range }
 // Returns every stay among the first `count` places, in the order that they begin.
 pub fn find_stays(timeline: Timeline, count: Size) -> List<Stay> {
   claim are_exact(result, timeline.input, count, timeline.from, timeline.to)
-  claim are_tidy(result)
+  claim are_tidy(result) and every stay in result { stay.item < timeline.input.size }
 
   var roster = first_roster(timeline, count)
   spec var now = Instant { weight: timeline.from, when: :at }
@@ -137,7 +137,7 @@ fn Roster.dismiss(edit self, item: Size, to: Weight, when: Timing) {
     @current.has(other) == (other != item and (old @current).has(other))
   }
 
-  claim agree_before(@stays, old @stays, now)
+  claim agree_before(@stays, old @stays, now) and adds_only(@stays, old @stays, [])
   claim every other: Size {
     if other != item and has_left_at(@stays, other, now) { has_left_at(old @stays, other, now) }
   }
@@ -159,14 +159,14 @@ fn Roster.hand_over(edit self, holders: [Size], successors: [Size], weight: Weig
       == (successors.has(item) or ((old @current).has(item) and not holders.has(item)))
   }
 
-  claim agree_before(@stays, old @stays, now)
+  claim agree_before(@stays, old @stays, now) and adds_only(@stays, old @stays, successors)
 
   staying = Set.of(successors)
   for at, item in holders {
     invariant @is_sound(now)
       and identical(@last_weight, old @last_weight)
       and all_begin_before(@stays, now)
-    invariant agree_before(@stays, old @stays, now)
+    invariant agree_before(@stays, old @stays, now) and adds_only(@stays, old @stays, successors)
     invariant every other in successors { not has_left_at(@stays, other, now) }
     invariant every other: Size {
       @current.has(other)
@@ -178,7 +178,7 @@ fn Roster.hand_over(edit self, holders: [Size], successors: [Size], weight: Weig
 
   for at, item in successors {
     invariant @is_sound(now) and identical(@last_weight, old @last_weight)
-    invariant agree_before(@stays, old @stays, now)
+    invariant agree_before(@stays, old @stays, now) and adds_only(@stays, old @stays, successors)
     invariant every other in successors { not has_left_at(@stays, other, now) }
     invariant every other: Size {
       @current.has(other)
@@ -241,6 +241,19 @@ pub spec fn are_tidy(stays: [Stay]) -> Bool {
           or has_gap(stays[earlier].range, stays[later].range))
     }
   }
+}
+
+// No range is empty, and there's a gap between each and every later one.
+pub spec fn are_apart(ranges: [Range]) -> Bool {
+  (every range in ranges { is_nonempty(range) }) and every later in 0..ranges.size {
+    every earlier in 0..later { has_gap(ranges[earlier], ranges[later]) }
+  }
+}
+
+pub spec fn ranges_of(stays: [Stay], item: Size) -> [Range] {
+  last = stays.last() else return []
+  earlier = ranges_of(stays[..stays.size - 1], item)
+  if last.item == item { earlier + [last.range] } else { earlier }
 }
 
 pub spec fn is_nonempty(range: Range) -> Bool { begins(range).is_before(ends(range)) }

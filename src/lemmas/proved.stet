@@ -147,3 +147,27 @@ proof fn weights_rise(crossings: [Crossing], from: Weight, to: Weight, low: Int,
 
   if low < high - 1 { weights_rise(crossings, from, to, low, high - 1) }
 }
+
+proof fn places_agree(items: [Item], entries: [Entry], item: Int, weight: Weight, size: Int) {
+  require are_scores_of(entries, items), 0 <= item < items.size, 0 <= size <= items.size
+  claim range_list(0, size).count(other => sorts_before(items, other, item, weight))
+    == entries[..size].count(other => other.ranks_above(entries[item], weight))
+
+  decreases size
+
+  blends_agree(items, entries, weight)
+  if size > 0 { places_agree(items, entries, item, weight, size - 1) }
+}
+
+proof fn first_place_is_not_dominated(items: [Item], item: Int, weight: Weight) {
+  require 0 <= item < items.size
+  claim if sorted_place(items, item, weight) == 0 {
+    every other in items { not dominates(other, items[item]) }
+  }
+
+  prove every index, other in items {
+    if dominates(other, items[item]) {
+      sorts_before(items, range_list(0, items.size)[index], item, weight)
+    }
+  }
+}

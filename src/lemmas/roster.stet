@@ -47,6 +47,13 @@ spec fn agree_before(stays: [Stay], others: [Stay], now: Instant) -> Bool {
   }
 }
 
+// Any stay that has been added is one of these items'.
+spec fn adds_only(stays: [Stay], earlier: [Stay], items: [Size]) -> Bool {
+  stays.size >= earlier.size and every position, stay in stays {
+    if position < earlier.size { stay.item == earlier[position].item } else { items.has(stay.item) }
+  }
+}
+
 // From its last change on, a roster has just its current items.
 proof fn current_items_stay(roster: Roster, now: Instant, item: Size, weight: Weight) {
   require roster.is_sound(now), not is_past(weight, now)

@@ -13,6 +13,7 @@ spec fn Roster.is_right_before(self, timeline: Timeline, count: Size, now: Insta
   identical(@last_weight, timeline.to)
     and timeline.from.at_most(now.weight)
     and @is_sound(now)
+    and (every stay in @stays { stay.item < timeline.input.size })
     and every item: Size {
       every weight: Weight {
         if is_past(weight, now) {
@@ -266,4 +267,20 @@ proof fn tie_gives_seats(
   places.tie_decides_top(tie.before, input, member, turn.weight, :just_below, seats)
   places.tie_decides_top(sorted, input, member, turn.weight, :at, seats)
   places.tie_decides_top(tie.after, input, member, turn.weight, :just_above, seats)
+}
+
+pub proof fn ranges_match_stays(stays: [Stay], item: Size) {
+  require are_tidy(stays)
+
+  spec ranges = ranges_of(stays, item)
+  claim are_apart(ranges)
+  claim every range in ranges {
+    any stay in stays { stay.item == item and identical(stay.range, range) }
+  }
+
+  claim every weight: Weight {
+    ranges.any(range => covers(range, weight)) == has_stay_at(stays, item, weight)
+  }
+
+  if stays.size > 0 { ranges_match_stays(stays[..stays.size - 1], item) }
 }
