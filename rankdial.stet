@@ -5,6 +5,7 @@
 
 pub module
 
+must not panic
 must terminate
 
 import ./src/entry

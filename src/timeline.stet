@@ -53,11 +53,13 @@ pub fn Timeline.new(take entries: List<Entry>, from: Weight, to: Weight) -> Time
   spec input = entries
   sweep.sort_on_arrival(edit entries, from)
   turns = sweep.find_turns(entries, from, to)
+  proof sweep.turns_fit(entries, from, turns, to)
   snapshots = take_snapshots(entries, turns)
   Timeline { from, to, first_order: entries, turns, snapshots, input: proof_only(input) }
 }
 
 fn take_snapshots(first_order: [Entry], turns: [Turn]) -> List<Snapshot> {
+  proved require every turn in turns { turn.end <= first_order.size }
   claim every snapshot in result { snapshot.is_of(first_order, turns) }
   claim are_sparse(result, turns)
 
@@ -101,6 +103,7 @@ fn Timeline.order_after(self, count: Size) -> List<Entry> {
   for at in done..count {
     invariant order == replayed(@first_order, @turns[..at])
 
+    proof @turn_is_next(at)
     @turns[at].apply(edit order)
   }
 

@@ -142,7 +142,7 @@ fn Roster.dismiss(edit self, item: Size, to: Weight, when: Timing) {
     if other != item and has_left_at(@stays, other, now) { has_left_at(old @stays, other, now) }
   }
 
-  position = @current.swap_remove(item) else panic("an item in the top places has a stay")
+  position = @current.swap_remove(item) else never
   edit range = @stays[position].range
   range.to = to
   range.includes_to = when is :just_after

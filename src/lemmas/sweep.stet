@@ -155,6 +155,15 @@ pub proof fn sweep_prefix(
   sweep_runs_forward(first_order, from, turns[..count], turns[count].weight)
 }
 
+pub proof fn turns_fit(first_order: [Entry], from: Weight, turns: [Turn], to: Weight) {
+  require is_sweep(first_order, from, turns, to)
+  claim every turn in turns { turn.end <= first_order.size }
+
+  prove every at, turn in turns { turn.end <= first_order.size } by {
+    sweep_prefix(first_order, from, turns, to, at)
+  }
+}
+
 // The order after some turns is right at any weight up to the next turn.
 pub proof fn ranked_between_turns(
   first_order: [Entry],
