@@ -1,70 +1,75 @@
 part of sweep
 
-// How many pairs will meet at some higher weight, if the dial turns far enough.
-spec fn pairs_to_meet(entries: [Entry], weight: Weight) -> Int {
-  claim result >= 0
+// How many pairs of entries have the steeper one below, so that it may still pass the other.
+spec fn pairs_to_swap(entries: [Entry], order: [Entry]) -> Int {
+  claim 0 <= result <= entries.size * entries.size
 
-  entries.sum(leader => chasers(entries, leader, weight))
+  entries.sum(leader => chasers(entries, order, leader))
 }
 
-spec fn chasers(entries: [Entry], leader: Entry, weight: Weight) -> Int {
-  claim result >= 0
+spec fn chasers(entries: [Entry], order: [Entry], leader: Entry) -> Int {
+  claim 0 <= result <= entries.size
 
-  entries.count(entry => is_chasing(entry, leader, weight))
+  entries.count(entry => is_chasing(order, entry, leader))
 }
 
-spec fn is_chasing(entry: Entry, leader: Entry, weight: Weight) -> Bool {
-  entry.blend(weight) < leader.blend(weight) and entry.slope() > leader.slope()
+spec fn is_chasing(order: [Entry], entry: Entry, leader: Entry) -> Bool {
+  entry.slope() > leader.slope() and any lower in 0..order.size {
+    any upper in 0..lower { order[upper] == leader and order[lower] == entry }
+  }
 }
 
-proof fn fewer_pairs_to_meet(
-  entries: [Entry],
-  order: [Entry],
-  place: Int,
-  now: Weight,
-  later: Weight,
-) {
-  require is_permutation(order, entries), is_ranked(order, now), now.at_most(later)
-  require cross_at(order, place, later)
-  claim pairs_to_meet(entries, later) <= pairs_to_meet(entries, now)
-  claim later.at_most(now) or pairs_to_meet(entries, later) < pairs_to_meet(entries, now)
+spec fn starts_no_chase(order: [Entry], next: [Entry]) -> Bool {
+  every entry: Entry {
+    every leader: Entry {
+      if is_chasing(next, entry, leader) { is_chasing(order, entry, leader) }
+    }
+  }
+}
 
-  (leader, chaser) = (order[place], order[place + 1])
-  steeper_keeps_lead(chaser, leader, now, later)
+// A turn takes its steepest entry past its flattest, and never takes one back.
+proof fn turn_swaps_a_pair(entries: [Entry], order: [Entry], turn: Turn) {
+  require is_permutation(order, entries), is_next_turn(order, turn)
+  claim pairs_to_swap(entries, turned(order, turn)) < pairs_to_swap(entries, order)
+
+  next = turned(order, turn)
+  turning_a_tie_keeps_rank(order, turn)
+  (leader, chaser) = (order[turn.start], order[turn.end - 1])
+  prove is_chasing(order, chaser, leader) and not is_chasing(next, chaser, leader)
+  prove starts_no_chase(order, next)
   permutation_has_same_items(order, entries)
-  fewer_chasers(entries, leader, now, later)
-  fewer_chasers_in_all(entries, entries, now, later)
+  fewer_chasers(entries, order, next, leader)
+  fewer_chasers_in_all(entries, entries, order, next)
 }
 
-proof fn fewer_chasers(entries: [Entry], leader: Entry, now: Weight, later: Weight) {
-  require now.at_most(later)
-  claim chasers(entries, leader, later) <= chasers(entries, leader, now)
+proof fn fewer_chasers(entries: [Entry], order: [Entry], next: [Entry], leader: Entry) {
+  require starts_no_chase(order, next)
+  claim chasers(entries, next, leader) <= chasers(entries, order, leader)
   claim if any entry in entries {
-    is_chasing(entry, leader, now) and not is_chasing(entry, leader, later)
+    is_chasing(order, entry, leader) and not is_chasing(next, entry, leader)
   } {
-    chasers(entries, leader, later) < chasers(entries, leader, now)
+    chasers(entries, next, leader) < chasers(entries, order, leader)
   }
 
-  if entries.last() is some(last) {
-    if last.slope() > leader.slope() { steeper_keeps_lead(last, leader, now, later) }
-    fewer_chasers(entries[..entries.size - 1], leader, now, later)
+  if entries.size > 0 {
+    fewer_chasers(entries[..entries.size - 1], order, next, leader)
   }
 }
 
-proof fn fewer_chasers_in_all(entries: [Entry], leaders: [Entry], now: Weight, later: Weight) {
-  require now.at_most(later)
+proof fn fewer_chasers_in_all(entries: [Entry], leaders: [Entry], order: [Entry], next: [Entry]) {
+  require starts_no_chase(order, next)
 
-  spec before = leaders.sum(leader => chasers(entries, leader, now))
-  spec after = leaders.sum(leader => chasers(entries, leader, later))
+  spec before = leaders.sum(leader => chasers(entries, order, leader))
+  spec after = leaders.sum(leader => chasers(entries, next, leader))
   claim after <= before
   claim if any leader in leaders {
-    chasers(entries, leader, later) < chasers(entries, leader, now)
+    chasers(entries, next, leader) < chasers(entries, order, leader)
   } {
     after < before
   }
 
   if leaders.last() is some(last) {
-    fewer_chasers(entries, last, now, later)
-    fewer_chasers_in_all(entries, leaders[..leaders.size - 1], now, later)
+    fewer_chasers(entries, order, next, last)
+    fewer_chasers_in_all(entries, leaders[..leaders.size - 1], order, next)
   }
 }
