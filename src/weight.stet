@@ -64,7 +64,11 @@ proof fn at_most_is_transitive(a: Weight, b: Weight, c: Weight) {
 }
 
 pub Weight is Equal {
-  fn equals(self, other: Weight) -> Bool { not @is_below(other) and not other.is_below(self) }
+  fn equals(self, other: Weight) -> Bool {
+    claim result == (@at_most(other) and other.at_most(self))
+
+    not @is_below(other) and not other.is_below(self)
+  }
 }
 
 // Returns the numerator and the denominator, in lowest terms.

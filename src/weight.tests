@@ -27,3 +27,11 @@ test "weights that a float can't tell apart still differ" {
   expect lower.is_below(higher) and lower != higher
   expect "{higher}" == "18446744073709551614/36893488147419103229"
 }
+
+test "a fraction is the same weight, in lowest terms" (first: u32, second: u32, scale: u32) {
+  if scale == 0 or (first == 0 and second == 0) { return }
+  weight = Weight.from_parts(u64(first) * scale, u64(second) * scale)
+  (numerator, denominator) = weight.fraction()
+  expect numerator * (i128(first) + second) == denominator * second
+  expect denominator > 0 and Int(numerator).gcd(Int(denominator)) == 1
+}

@@ -56,3 +56,20 @@ test "the order is a direct sort's all through a sweep that needs many snapshots
     expect ranking.order_at(at.weight()) == model.order_at(items, at)
   }
 }
+
+test "each score function is called once for each item" {
+  var firsts = List<Int>(), seconds = List<Int>()
+  ranking = rankdial.rank(
+    [3, 1, 2],
+    n => {
+      firsts.push(n)
+      n
+    },
+    n => {
+      seconds.push(n)
+      -n
+    },
+  )
+  expect ranking.order_at(Weight.one()) == [1, 2, 0]
+  expect firsts == [3, 1, 2] and seconds == [3, 1, 2]
+}
