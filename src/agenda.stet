@@ -89,15 +89,7 @@ proof fn root_is_soonest(agenda: Agenda, node: Int) {
   claim is_no_later(agenda.nodes[1], agenda.nodes[node])
   decreases node
 
-  if node > 1 {
-    root_is_soonest(agenda, node / 2)
-    no_later_is_transitive(agenda.nodes[1], agenda.nodes[node / 2], agenda.nodes[node])
-  }
-}
-
-proof fn no_later_is_transitive(a: Meeting?, b: Meeting?, c: Meeting?) {
-  require is_no_later(a, b), is_no_later(b, c)
-  claim is_no_later(a, c)
+  if node > 1 { root_is_soonest(agenda, node / 2) }
 }
 
 proof fn comes_from_a_leaf(agenda: Agenda, node: Int) {

@@ -41,9 +41,7 @@ pub proof fn sorted_order_shows_places(order: [Entry], input: [Entry], weight: W
 
   claim place_of(input, order[place], weight, :at) == place
 
-  prove place_of(order[..place], order[place], weight, :at) == place
   prove place_of(order[place..], order[place], weight, :at) == 0
-  prove place_of(order, order[place], weight, :at) == place
 }
 
 pub proof fn same_weight_same_top(
@@ -62,8 +60,6 @@ pub proof fn same_weight_same_top(
     } by {
       same_weight_same_lead(other, input[item], weight, equal)
     }
-
-    prove place_of(input, input[item], weight, :at) == place_of(input, input[item], equal, :at)
   }
 }
 
@@ -85,10 +81,6 @@ pub proof fn tie_decides_top(
   start = count_above(input, member, weight)
   prove every at, item in items { place_of(input, input[item], weight, side) == start + at } by {
     place_in_tie(items, input, member, weight, side, at)
-  }
-
-  prove every entry in input {
-    if entry.blend(weight) > member.blend(weight) { place_of(input, entry, weight, side) <= start }
   }
 
   prove every entry in input {
@@ -143,15 +135,12 @@ pub proof fn same_cut_same_top(
     is_top(input, count, item, one.0, one.1) == is_top(input, count, item, other.0, other.1)
   }
 
-  permutation_has_same_items(order, input)
   prove every place, entry in order {
     (place_of(input, entry, one.0, one.1) < count)
       == (place_of(input, entry, other.0, other.1) < count)
   } by {
     cut_decides_top(order, count, place, one.0, one.1)
     cut_decides_top(order, count, place, other.0, other.1)
-    prove place_of(input, entry, one.0, one.1) == place_of(order, entry, one.0, one.1)
-    prove place_of(input, entry, other.0, other.1) == place_of(order, entry, other.0, other.1)
   }
 }
 
@@ -175,22 +164,15 @@ proof fn cut_decides_top(order: [Entry], count: Size, place: Int, weight: Weight
   prove every other in order {
     are_twins(other, entry)
       == (other.blend(weight) == entry.blend(weight) and other.slope() == entry.slope())
-  } by {
-    if other.blend(weight) == entry.blend(weight) { tie_only_once(other, entry, weight, weight) }
   }
 
-  if count >= order.size {
-    is_not_ahead_of_itself(order, place, weight, side)
-  } else {
+  if count < order.size {
     (top, rest) = (order[..count], order[count..])
     prove place_of(order, entry, weight, side)
       == place_of(top, entry, weight, side) + place_of(rest, entry, weight, side)
     if not rest.any(other => are_twins(other, entry)) {
-      prove place < count
       is_not_ahead_of_itself(top, place, weight, side)
-      prove place_of(rest, entry, weight, side) == 0
     } else if not top.any(other => are_twins(other, entry)) {
-      prove place >= count
       prove place_of(top, entry, weight, side) == count
     } else {
       count_same(

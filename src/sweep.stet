@@ -44,6 +44,8 @@ pub fn find_turns(first_order: [Entry], from: Weight, to: Weight) -> List<Turn> 
   while meetings.soonest() is some(meeting) and not to.is_below(meeting.weight) {
     invariant order == replayed(first_order, turns)
     invariant is_sweep(first_order, from, turns, reached(from, turns))
+
+    // At the weight that has been reached, the ties are turned as far down as the last turn.
     invariant is_turned_above(order, reached(from, turns), turned_places(turns))
 
     // The agenda is never stale, so its soonest meeting is the next change of order.

@@ -29,17 +29,11 @@ pub fn find_crossings(timeline: Timeline) -> List<Crossing> {
         and every tie in last.ties { tie.place < turned_places(timeline.turns[..at]) }
     }
 
-    invariant go_top_down(crossings)
-
-    invariant tie_count(crossings) == at
-      and tied_items(crossings) == total_moves(timeline.turns[..at])
-
     // Every pair that has reversed so far has been reported.
     invariant accounts_for(crossings, order, timeline.from)
 
     spec earlier = crossings
     proof timeline.turn_is_next(at)
-    proof crossings_stay_in_order(timeline, at, crossings)
     tie = describe(order, turn, timeline.input)
     proof described_tie_is_exact(tie, order, turn, timeline.input)
     add_tie(edit crossings, turn.weight, tie, timeline.input)

@@ -131,7 +131,6 @@ pub proof fn Timeline.turn_is_next(self, at: Int) {
   }
 
   sweep.sweep_prefix(@first_order, @from, @turns, @to, at)
-  sweep.replay_keeps_entries(@first_order, @turns[..at])
   sweep.replay_keeps_entries(@first_order, @turns[..at + 1])
 }
 

@@ -87,7 +87,6 @@ fn first_roster(timeline: Timeline, count: Size) -> Roster {
   proof first_order_shows_top(order, timeline.input, count, timeline.from)
   var roster = Roster { last_weight: timeline.to }
   for place, entry in order.first_items(count) {
-    invariant identical(roster.last_weight, timeline.to)
     invariant roster.is_sound(Instant { weight: timeline.from, when: :at })
     invariant roster.stays.size == place and every position, stay in roster.stays {
       stay.item == order[position].index
@@ -163,11 +162,6 @@ fn Roster.hand_over(edit self, holders: [Size], successors: [Size], weight: Weig
 
   staying = Set.of(successors)
   for at, item in holders {
-    invariant @is_sound(now)
-      and identical(@last_weight, old @last_weight)
-      and all_begin_before(@stays, now)
-    invariant agree_before(@stays, old @stays, now) and adds_only(@stays, old @stays, successors)
-    invariant every other in successors { not has_left_at(@stays, other, now) }
     invariant every other: Size {
       @current.has(other)
         == ((old @current).has(other) and (successors.has(other) or not holders[..at].has(other)))
@@ -177,8 +171,6 @@ fn Roster.hand_over(edit self, holders: [Size], successors: [Size], weight: Weig
   }
 
   for at, item in successors {
-    invariant @is_sound(now) and identical(@last_weight, old @last_weight)
-    invariant agree_before(@stays, old @stays, now) and adds_only(@stays, old @stays, successors)
     invariant every other in successors { not has_left_at(@stays, other, now) }
     invariant every other: Size {
       @current.has(other)

@@ -35,9 +35,9 @@ proof fn turn_swaps_a_pair(entries: [Entry], order: [Entry], turn: Turn) {
   next = turned(order, turn)
   turning_a_tie_keeps_rank(order, turn)
   (leader, chaser) = (order[turn.start], order[turn.end - 1])
+
+  // This is the pair that no longer counts.
   prove is_chasing(order, chaser, leader) and not is_chasing(next, chaser, leader)
-  prove starts_no_chase(order, next)
-  permutation_has_same_items(order, entries)
   fewer_chasers(entries, order, next, leader)
   fewer_chasers_in_all(entries, entries, order, next)
 }
@@ -69,7 +69,6 @@ proof fn fewer_chasers_in_all(entries: [Entry], leaders: [Entry], order: [Entry]
   }
 
   if leaders.last() is some(last) {
-    fewer_chasers(entries, order, next, last)
     fewer_chasers_in_all(entries, leaders[..leaders.size - 1], order, next)
   }
 }

@@ -13,22 +13,10 @@ proof fn blends_agree(items: [Item], entries: [Entry], weight: Weight) {
   claim every index in 0..items.size { blend(items[index], weight) == entries[index].blend(weight) }
 }
 
-proof fn counts_above_agree(items: [Item], entries: [Entry], level: Int, weight: Weight) {
-  require are_scores_of(entries, items)
-  claim items.count(item => blend(item, weight) > level)
-    == entries.count(entry => entry.blend(weight) > level)
-
-  if items.size > 0 {
-    counts_above_agree(items[..items.size - 1], entries[..items.size - 1], level, weight)
-  }
-}
-
 proof fn exact_tie_is_as_sorted(tie: Tie, items: [Item], entries: [Entry], at: Weight) {
   require are_scores_of(entries, items), tie.is_exact(entries, at)
   claim is_as_sorted(tie, items, at)
 
-  blends_agree(items, entries, at)
-  counts_above_agree(items, entries, entries[tie.before[0]].blend(at), at)
   prove every weight: Weight {
     at.at_most(weight) or is_sorted_at(tie.before, items, weight)
   } by {
@@ -62,7 +50,6 @@ proof fn listed_as_sorted(
   )
   claim is_sorted_at(order, items, weight)
 
-  blends_agree(items, entries, weight)
   prove every lower in 0..order.size {
     every upper in 0..lower {
       entries[order[upper]].ranks_above(entries[order[lower]], weight)
@@ -155,7 +142,6 @@ proof fn places_agree(items: [Item], entries: [Entry], item: Int, weight: Weight
 
   decreases size
 
-  blends_agree(items, entries, weight)
   if size > 0 { places_agree(items, entries, item, weight, size - 1) }
 }
 
@@ -163,11 +149,5 @@ proof fn first_place_is_not_dominated(items: [Item], item: Int, weight: Weight) 
   require 0 <= item < items.size
   claim if sorted_place(items, item, weight) == 0 {
     every other in items { not dominates(other, items[item]) }
-  }
-
-  prove every index, other in items {
-    if dominates(other, items[item]) {
-      sorts_before(items, range_list(0, items.size)[index], item, weight)
-    }
   }
 }

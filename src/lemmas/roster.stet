@@ -59,10 +59,6 @@ proof fn current_items_stay(roster: Roster, now: Instant, item: Size, weight: We
   require roster.is_sound(now), not is_past(weight, now)
   claim has_stay_at(roster.stays, item, weight)
     == (roster.current.has(item) and weight.at_most(roster.last_weight))
-
-  if roster.current.get(item) is some(position) {
-    prove covers(roster.stays[position].range, weight) == weight.at_most(roster.last_weight)
-  }
 }
 
 proof fn roster_stays_sound(roster: Roster, now: Instant, later: Instant) {

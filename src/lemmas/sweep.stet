@@ -158,10 +158,6 @@ pub proof fn sweep_prefix(
 pub proof fn turns_fit(first_order: [Entry], from: Weight, turns: [Turn], to: Weight) {
   require is_sweep(first_order, from, turns, to)
   claim every turn in turns { turn.end <= first_order.size }
-
-  prove every at, turn in turns { turn.end <= first_order.size } by {
-    sweep_prefix(first_order, from, turns, to, at)
-  }
 }
 
 // The order after some turns is right at any weight up to the next turn.

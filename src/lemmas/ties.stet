@@ -23,26 +23,12 @@ spec fn keeps_meetings(earlier: [Crossing], later: [Crossing]) -> Bool {
   }
 }
 
-proof fn crossings_stay_in_order(timeline: Timeline, at: Int, crossings: [Crossing]) {
-  require 0 <= at < timeline.turns.size
-
-  spec since = reached(timeline.from, timeline.turns[..at])
-  claim if crossings.last() is some(last) and last.weight.at_most(since) {
-    last.weight.at_most(timeline.turns[at].weight)
-  }
-
-  timeline.turn_is_next(at)
-}
-
 // An order has each entry of the input, once.
 pub proof fn order_has_the_input(order: [Entry], input: [Entry]) {
   require is_numbered(input), is_permutation(order, input)
   claim every entry in order { entry.index < input.size and input[entry.index] == entry }
   claim every entry in input { order.has(entry) }
   claim order.all_distinct(entry => entry.index)
-
-  permutation_has_same_items(order, input)
-  permutation_distinct(order, input, entry => entry.index)
 }
 
 pub proof fn sorting_lists_a_tie(
@@ -62,8 +48,6 @@ pub proof fn sorting_lists_a_tie(
 
   claim lists_tie(sorted.map(entry => entry.index), input, order[turn.start], turn.weight, side)
 
-  order_has_the_input(order, input)
-  permutation_has_same_items(sorted, order[turn.start..turn.end])
   permutation_distinct(sorted, order[turn.start..turn.end], entry => entry.index)
 }
 
@@ -73,8 +57,6 @@ pub proof fn tie_starts_below_higher_blends(order: [Entry], turn: Turn, input: [
 
   member = order[turn.start]
   prove count_above(order[..turn.start], member, turn.weight) == turn.start
-  prove count_above(order[turn.start..], member, turn.weight) == 0
-  prove count_above(order, member, turn.weight) == turn.start
 }
 
 proof fn described_tie_is_exact(tie: Tie, order: [Entry], turn: Turn, input: [Entry]) {
@@ -87,8 +69,6 @@ proof fn described_tie_is_exact(tie: Tie, order: [Entry], turn: Turn, input: [En
 
   order_has_the_input(order, input)
   tie_starts_below_higher_blends(order, turn, input)
-  prove tie.before.has(order[turn.start].index)
-  prove count_above(input, input[tie.before[0]], turn.weight) == turn.start
 }
 
 proof fn equal_weights_tie_alike(tie: Tie, input: [Entry], weight: Weight, equal: Weight) {
@@ -102,8 +82,6 @@ proof fn equal_weights_tie_alike(tie: Tie, input: [Entry], weight: Weight, equal
   } by {
     same_weight_same_lead(entry, first, weight, equal)
   }
-
-  prove count_above(input, first, weight) == count_above(input, first, equal)
 }
 
 // A turn only changes the order of pairs that are both in its tie.

@@ -49,9 +49,6 @@ proof fn order_still_stands(
   require stands_since(order, count, now, from, to)
   require turn.end <= order.size, not (turn.start < count < turn.end)
   claim stands_since(turned(order, turn), count, now, from, to)
-
-  places.turning_to_one_side_keeps_cut(order, count, turn, now.weight, :just_below)
-  places.turning_to_one_side_keeps_cut(order, count, turn, now.weight, :just_above)
 }
 
 proof fn first_order_shows_top(order: [Entry], input: [Entry], count: Size, weight: Weight) {
@@ -62,7 +59,6 @@ proof fn first_order_shows_top(order: [Entry], input: [Entry], count: Size, weig
       == any place in 0..min(count, order.size) { order[place].index == item }
   }
 
-  ties.order_has_the_input(order, input)
   prove every place, entry in order { places.place_of(input, entry, weight, :at) == place } by {
     places.sorted_order_shows_places(order, input, weight, place)
   }
@@ -134,7 +130,6 @@ proof fn roster_reaches_tie(
       places.same_weight_same_top(timeline.input, count, item, now.weight, turn.weight)
     }
   } else {
-    prove is_cut(order, count, turn.weight, :just_below)
     roster_stays_sound(roster, now, next)
     current_items_are_top(
       roster,
@@ -167,7 +162,6 @@ proof fn roster_leaves_weight(roster: Roster, timeline: Timeline, count: Size, a
   claim roster.is_right_before(timeline, count, next) and is_quiet_at(roster.stays, next)
 
   now = Instant { weight: at, when: :at }
-  roster_stays_sound(roster, now, next)
   prove every item: Size {
     every weight: Weight {
       if is_past(weight, next) and not is_past(weight, now) {
@@ -193,7 +187,6 @@ proof fn roster_reaches_end(roster: Roster, timeline: Timeline, count: Size, now
 
   order = replayed(timeline.first_order, timeline.turns)
   sweep.replay_keeps_entries(timeline.first_order, timeline.turns)
-  prove is_cut(order, count, timeline.to, :just_above)
   prove every item: Size {
     every weight: Weight {
       if not is_past(weight, now) {
@@ -262,8 +255,6 @@ proof fn tie_gives_seats(
   claim are_seated(tie.after[..seats], input, count, member, turn.weight, :just_above)
 
   ties.tie_starts_below_higher_blends(order, turn, input)
-  permutation_distinct(sorted, tie.before, item => item)
-  permutation_has_same_items(sorted, tie.before)
   places.tie_decides_top(tie.before, input, member, turn.weight, :just_below, seats)
   places.tie_decides_top(sorted, input, member, turn.weight, :at, seats)
   places.tie_decides_top(tie.after, input, member, turn.weight, :just_above, seats)
