@@ -1,7 +1,6 @@
 // Says who is among the top few by counting the entries ahead, and shows when that can change.
 // This module is only for proofs.
 import ./entry { Entry, Side, is_numbered, leads_between, same_weight_same_lead, tie_only_once }
-import ./sweep { Turn, turned }
 import ./ties { count_above, lists_tie }
 import ./weight { Weight }
 
@@ -192,17 +191,6 @@ proof fn cut_decides_top(order: [Entry], count: Size, place: Int, weight: Weight
 proof fn is_not_ahead_of_itself(entries: [Entry], place: Int, weight: Weight, side: Side) {
   require 0 <= place < entries.size
   claim place_of(entries, entries[place], weight, side) < entries.size
-}
-
-pub proof fn turning_to_one_side_keeps_cut(
-  order: [Entry],
-  count: Size,
-  turn: Turn,
-  weight: Weight,
-  side: Side,
-) {
-  require turn.end <= order.size, not (turn.start < count < turn.end)
-  claim if is_cut(order, count, weight, side) { is_cut(turned(order, turn), count, weight, side) }
 }
 
 // An order that's cut rightly beside two weights is cut rightly between them. That includes an end
