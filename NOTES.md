@@ -14,6 +14,9 @@ SPEC.md leaves these open. Each says what the package does today.
 5. Items with identical scores stay in the order that I gave them.
 6. An item's ranges cover exactly the weights at which it's among the top few.
 7. No score is too large, and no two crossings are too close, for an exact answer.
+8. Every call ends, and none panics.
+9. A refusal names the weights or numbers that I gave, and the range that applied.
+10. A ranking's memory stays in proportion to my items and the total size of its ties.
 
 ## Other rules
 - A range of a single weight is allowed, and so is a list with no items.

@@ -59,18 +59,42 @@ Weights compare by `==` and `is_below`, and print in lowest terms. `fraction()` 
 The second ranking takes about 230 MB, or 1.1 GB with its list of crossings.
 
 ## What's proved
-These hold for all scores and weights, in every call that returns:
-- The order at a weight is the one that a direct, stable sort gives, and it's refused only for a weight outside the range.
-- In those orders, a pair reverses at most once, items with identical scores keep their input order, and no item is above one that beats it on both scores.
-- The crossings are within the range and in rising order, and no two share a weight.
-- The items in a tie's `before` have exactly the same blend at its crossing, and at least two of them have different scores.
-- If one item has the higher blend at the start of the range and another at the end, some tie's `before` has them both.
+These hold for all scores and weights.
 
-proved.stet states the first two in a caller's terms. The scoring step of `rank` is generic, so it's proved for the item types and score functions that this project gives it.
+**The order**
+- The order at a weight is the one that a direct, stable sort gives.
+- In those orders, a pair reverses at most once, items with identical scores keep their input order, and no item is above one that beats it on both scores.
+
+**The crossings**
+- They're within the range and in rising order, and no two share a weight. Each lists its ties from the top down.
+- A tie has exactly the items with one blend at its crossing, and at least two of them have different scores. Its `place` is the number of items with a higher blend.
+- A tie's `before` is how a direct sort orders its items at every lower weight, and its `after` at every higher one.
+- If two items with different scores tie anywhere in the range, even at an end, they're reported together at that weight, and in no other tie.
+
+**The top few**
+- One of an item's `top_ranges(count)` has a weight exactly when that weight is in the ranking's range and a direct sort there puts the item among the first `count`. The same goes for `leaders`, with a count of 1.
+- An item's ranges go from low weights to high. None is empty, and there's a gap between each and the next. The leaders are in the order that their ranges begin.
+
+**Refusals**
+- `rank` refuses just a backward range, `order_at` just a weight outside the range, and `Weight` just a fraction that isn't from 0 to 1 with a positive denominator. Each refusal holds the values that were given.
+
+**Ending and memory**
+- Every call ends, and none panics.
+- A ranking of n items keeps one record for each tie, and there are at most n² of those. Its saved orders hold n entries, and at most one more for every eight items in its ties.
+
+proved.stet states the main ones in a caller's terms, in plain arithmetic on the caller's items.
+
+### Where the proofs stop
+- The scoring step of `rank` is generic, so it's proved for the item types and score functions that this project gives it. Your own score functions can still panic or loop.
+- Running out of memory isn't ruled out. The limit above counts records, and not bytes, and it leaves out what a call uses as it works. A tie counts all of its items, so a large group of identical ones is paid for each time that it's passed.
+- `Weight.from_parts` requires that a part is above 0, which is checked when you call it.
+- A program that says `must not panic` can't use the package yet, since Stet doesn't apply these proofs to that line. Put `claim never panics` on the function that calls it instead. `must terminate` works.
 
 ## What's only tested
-Most of these are compared with a slow model in big integers (tests/model.tests):
-- `top_ranges` and `leaders`.
-- A tie's `place`, its `after`, and the order of its `before`; that ties at the very ends of the range are reported; and that no pair's reversal is reported twice.
-- That the sweep ends, and that no call panics. A few internal indexes are checked at run time.
-- Lowest terms, and printing.
+- That a range defaults to the whole dial.
+- That `leaders` names no item twice.
+- That each score function is called once for each item.
+- That `order_at` has a saved order near enough to replay from in linear time. No other limit on time is checked, apart from two large inputs.
+- Lowest terms, `to_float`, printing, and the words of each refusal.
+
+The answers are also compared with a slow model in big integers (tests/model.tests), on small scores, on scores at the limits of an Int, and on crossings that a float can't tell apart.
