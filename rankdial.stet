@@ -100,6 +100,7 @@ pub fn Ranking.crossings(self) -> List<Crossing> {
 
   // A ranking's memory is in proportion to its items and these crossings.
   claim @timeline.turns.size == ties.tie_count(result)
+  claim ties.tie_count(result) <= @entries().size * @entries().size
   claim 8 * (@timeline.saved_entries() - @entries().size) <= ties.tied_items(result)
 
   ties.find_crossings(@timeline)

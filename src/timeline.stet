@@ -22,7 +22,7 @@ pub type Timeline {
   claim @from.at_most(@to) and is_sweep(@first_order, @from, @turns, @to)
   claim is_turned_above(replayed(@first_order, @turns), @to, @first_order.size)
   claim every snapshot in @snapshots { snapshot.is_of(@first_order, @turns) }
-  claim are_sparse(@snapshots, @turns)
+  claim are_sparse(@snapshots, @turns) and @turns.size <= @first_order.size * @first_order.size
 
 // The order after this many turns.
 data Snapshot { done: Size, order: List<Entry> }
