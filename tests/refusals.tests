@@ -32,3 +32,18 @@ test "a fraction that isn't on the dial is named as it was given" {
 
   panic("expected a refusal")
 }
+
+// A buyer has a slider for each score, and can pull both down to 0.
+fn order_for_sliders(first: u64, second: u64) -> List<Size> {
+  rankdial.rank([1, 2], n => n, n => -n).order_at(Weight.from_parts(first, second))
+}
+
+test "a mix with no part of either score is refused" {
+  expect order_for_sliders(1, 0) == [1, 0] and order_for_sliders(0, 1) == [0, 1]
+  _ = order_for_sliders(0, 0) catch e {
+    expect "{e}" == "0/0 isn't a fraction from 0 to 1 with a positive denominator"
+    return
+  }
+
+  panic("expected a refusal")
+}
