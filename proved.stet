@@ -216,3 +216,16 @@ pub fn is_reported_as_leader(
 spec fn sorted_place(items: [Item], item: Int, weight: Weight) -> Int {
   range_list(0, items.size).count(other => sorts_before(items, other, item, weight))
 }
+
+// Makes a weight in each way that a caller can, and uses it in every call. The package's
+// `must not panic` takes a `require` as met, so this shows that there's none for a caller to break.
+pub fn every_call(items: [Item], fraction: (Int, Int), parts: (u64, u64), count: Size) -> Text {
+  claim never panics
+
+  (from, to) = (Weight(fraction.0, fraction.1), Weight.from_parts(parts.0, parts.1))
+  ranking = rankdial.rank(items, item => item.first, item => item.second, from, to)
+  _ = (ranking.bounds(), ranking.order_at(to), ranking.crossings(), ranking.top_ranges(count))
+  _ = ranking.leaders().any(stay => stay.range.has(to))
+  _ = (from == to, from.is_below(to), to.fraction(), to.to_float())
+  "{Weight.zero()} {Weight.one()} {ranking.leaders()}"
+}
