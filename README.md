@@ -44,6 +44,7 @@ Answers name each item by its index in your list.
 | `ranking.top_ranges(count)` | For each item, the list of `Range`s in which it's among the best `count`. A range has `from`, `to`, `includes_from`, `includes_to` and `has(weight)`. |
 | `ranking.leaders()` | Each `item` that ever comes first, with its `range`, from low weights to high. |
 | `Weight(numerator, denominator)` | A weight. It fails with `InvalidWeight` unless it's from 0 to 1, with a positive denominator. There are also `Weight.zero()` and `Weight.one()`. |
+| `Weight.from_parts(first, second)` | The weight that mixes the scores in this proportion, so 3 parts to 1 is 1/4. The parts are u64s. It fails with `InvalidWeight`, as 0/0, if both are 0. |
 
 Weights compare by `==` and `is_below`, and print in lowest terms. `fraction()` gives the numerator and the denominator, and `to_float()` an approximation.
 
@@ -76,7 +77,7 @@ These hold for all scores and weights.
 - An item's ranges go from low weights to high. None is empty, and there's a gap between each and the next. The leaders are in the order that their ranges begin.
 
 **Refusals**
-- `rank` refuses just a backward range, `order_at` just a weight outside the range, and `Weight` just a fraction that isn't from 0 to 1 with a positive denominator. Each refusal holds the values that were given.
+- `rank` refuses just a backward range, `order_at` just a weight outside the range, `Weight` just a fraction that isn't from 0 to 1 with a positive denominator, and `Weight.from_parts` just two zeros. Each refusal holds the values that were given.
 
 **Ending and memory**
 - Every call ends, and none panics.
@@ -87,7 +88,6 @@ proved.stet states the main ones in a caller's terms, in plain arithmetic on the
 ### Where the proofs stop
 - The scoring step of `rank` is generic, so it's proved for the item types and score functions that this project gives it. Your own score functions can still panic or loop.
 - Running out of memory isn't ruled out. The limit above counts records, and not bytes, and it leaves out what a call uses as it works. A tie counts all of its items, so a large group of identical ones is paid for each time that it's passed.
-- `Weight.from_parts` requires that a part is above 0, which is checked when you call it.
 - A program that says `must not panic` can't use the package yet, since Stet doesn't apply these proofs to that line. Put `claim never panics` on the function that calls it instead. `must terminate` works.
 
 ## What's only tested

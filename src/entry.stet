@@ -56,7 +56,8 @@ pub fn Entry.caught_by(self, chaser: Entry) -> Weight? {
 
   if @first < chaser.first or @second > chaser.second { return none }
   if @first == chaser.first and @second == chaser.second { return none }
-  Weight.from_parts(distance(chaser.second, @second), distance(@first, chaser.first))
+  (lead, deficit) = (distance(@first, chaser.first), distance(chaser.second, @second))
+  Weight.from_parts(deficit, lead) catch _ { never }
 }
 
 // How fast the blend rises with the weight.

@@ -31,8 +31,15 @@ pub fn Weight.new(numerator: Int, denominator: Int) -> Weight fails InvalidWeigh
 }
 
 // The weight that mixes the scores in this proportion, so 3 parts to 1 is 1/4.
-pub fn Weight.from_parts(first: u64, second: u64) -> Weight {
-  require first > 0 or second > 0
+pub fn Weight.from_parts(first: u64, second: u64) -> Weight fails InvalidWeight {
+  claim succeeds == (first > 0 or second > 0)
+  claim if fails InvalidWeight(refusal) {
+    refusal == InvalidWeight { numerator: 0, denominator: 0 }
+  }
+
+  claim if succeeds { result.first == first and result.second == second }
+
+  if first == 0 and second == 0 { fail InvalidWeight { numerator: 0, denominator: 0 } }
 
   Weight { first, second }
 }
