@@ -32,4 +32,7 @@ fn main() {
   measure("from 1 to 5", List.filled_by(1_000_000, _ => (1 + rng.below(5), 1 + rng.below(5))))
   measure("nearly agreeing", List.filled_by(1_000_000, n => (10 * n, 10 * n + rng.below(50))))
   measure("through one point", List.filled_by(1_000_000, n => (n, -n)))
+
+  passers = List.filled_by(10_000, n => (-1 - n, 20_000 - n))
+  measure("of which half are identical", List.filled(10_000, (0, 0)) + passers)
 }

@@ -49,6 +49,10 @@ pub fn Agenda.set(edit self, place: Size, weight: Weight?) {
   }
 
   var node = @size + place
+
+  // Identical neighbors never meet, and a tie may have thousands of them.
+  if weight is none and @nodes[node] is none { return }
+
   @nodes[node] = weight.map(at => Meeting { place, weight: at })
   while node > 1 {
     invariant every other in 1..@size { other == node / 2 or holds_winner(@nodes, other) }
