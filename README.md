@@ -41,23 +41,26 @@ Answers name each item by its index in your list.
 | `rank(items, first, second, from, to)` | A `Ranking` for the weights from `from` to `to`, including both. They default to 0 and 1. It fails with `BackwardRange` if `to` is below `from`. |
 | `ranking.order_at(weight)` | The items, best first. It fails with `OutsideRange` if the weight isn't within `ranking.bounds()`. |
 | `ranking.crossings()` | One `Crossing` for each weight at which items with different scores tie, even at an end of the range. Each of its `ties` has the `place` where it starts (0 is the top), and its items' order `before` and `after`. |
-| `ranking.top_ranges(count)` | For each item, the list of `Range`s in which it's among the best `count`. A range has `from`, `to`, `includes_from`, `includes_to` and `has(weight)`. |
+| `ranking.top_ranges(count)` | For each item, the list of `Range`s in which it's among the best `count`, which is a `Size` (0 to 2^56). A range has `from`, `to`, `includes_from`, `includes_to` and `has(weight)`. |
 | `ranking.leaders()` | Each `item` that ever comes first, with its `range`, from low weights to high. |
 | `Weight(numerator, denominator)` | A weight. It fails with `InvalidWeight` unless it's from 0 to 1, with a positive denominator. There are also `Weight.zero()` and `Weight.one()`. |
 | `Weight.from_parts(first, second)` | The weight that mixes the scores in this proportion, so 3 parts to 1 is 1/4. The parts are u64s. It fails with `InvalidWeight`, as 0/0, if both are 0. |
 
-Weights compare by `==` and `is_below`, and print in lowest terms. `fraction()` gives the numerator and the denominator, and `to_float()` an approximation.
+Weights compare by `==` and `is_below`, and print in lowest terms. `fraction()` gives the numerator and the denominator, and `to_float()` an approximation for drawing. Don't compare or sort by that float: with scores of about 2^52 or more, its last digit can put two weights in the wrong order, or differ for equal ones.
 
 ## Cost
 `rank` sorts once, and then goes from one meeting of neighbors to the next, reversing all the items that meet at a point in one step. So its time and memory grow with the total size of the ties in the range. With unrelated scores, a quarter of n² pairs cross between 0 and 1, so narrow the range if you have many thousands of such items. bench/main.stet measured these, over the whole dial:
 
 | Items | Crossings | `rank` | `order_at` | `top_ranges` | `crossings` |
 |-|-:|-:|-:|-:|-:|
-| 1,000 with unrelated scores | 244,366 | 0.1 s | 0.02 ms | 1 ms | 0.04 s |
-| 5,000 with unrelated scores | 6,291,636 | 2.9 s | 0.1 ms | 34 ms | 1.2 s |
-| 1,000,000 that meet at one point | 1 | 0.2 s | 10 ms | 43 ms | 0.02 s |
+| 1,000 with unrelated scores | 244,366 | 0.07 s | 0.01 ms | under 1 ms | 0.02 s |
+| 5,000 with unrelated scores | 6,291,636 | 2.1 s | 0.07 ms | 21 ms | 0.8 s |
+| 1,000,000 that meet at one point | 1 | 0.2 s | 5 ms | 18 ms | 0.01 s |
+| 10,000 identical ones, passed by 10,000 others | 10,000 | 0.3 s | 0.07 ms | 42 ms | 2 s |
 
 The second ranking takes about 230 MB, or 1.1 GB with its list of crossings.
+
+Identical items aren't merged, so a group of them is paid for each time that it's passed, however few crossings there are. The last ranking takes 300 MB, and one with four times the items takes 4.7 GB. A million items with scores from 0 to 100 take about 40 s and 8.5 GB. If your scores repeat that much, rank one item for each pair of scores, which there takes under 4 s and 0.5 GB. Places and counts are then of those pairs.
 
 ## What's proved
 These hold for all scores and weights.
@@ -87,8 +90,9 @@ proved.stet states the main ones in a caller's terms, in plain arithmetic on the
 
 ### Where the proofs stop
 - The scoring step of `rank` is generic, so it's proved for the item types and score functions that this project gives it. Your own score functions can still panic or loop.
-- Running out of memory isn't ruled out. The limit above counts records, and not bytes, and it leaves out what a call uses as it works. A tie counts all of its items, so a large group of identical ones is paid for each time that it's passed.
-- A program that says `must not panic` can't use the package yet, since Stet doesn't apply these proofs to that line. Put `claim never panics` on the function that calls it instead. `must terminate` works.
+- Running out of memory isn't ruled out. The limit above counts records, and not bytes, and it leaves out what a call uses as it works.
+- A number that doesn't fit a parameter's type, such as a negative `count`, panics in your own code, before the call.
+- A program that says `must not panic` can't use the package yet, since Stet doesn't apply these proofs to that line. Put `claim never panics` on the function that calls it instead. `must only panic explicitly` and `must terminate` work.
 
 ## What's only tested
 - That a range defaults to the whole dial.

@@ -85,7 +85,8 @@ pub fn Weight.fraction(self) -> (i128, i128) {
   (numerator, numerator + i128(@first / divisor))
 }
 
-// An approximation, for drawing. Different weights can give the same float.
+// An approximation, for drawing and not for comparing. Different weights can give the same float,
+// and once the parts add up to more than 2^53, its last digit can put them in the wrong order.
 pub fn Weight.to_float(self) -> F64 { F64(@second) / (F64(@first) + F64(@second)) }
 
 Weight is Shown {
