@@ -7,7 +7,7 @@ SPEC.md leaves these open. Each says what the package does today.
 - **Is a tie at an end of the range a crossing?** Yes, the range includes both ends. Two offers with the same first score and different second scores cross at 0. The orders before and after such a crossing are those that the blend would give if the dial could turn further.
 - **Must very many identical items be cheap?** They aren't merged, so time and memory grow with a group's size times the number of items that pass it, and 80,000 items can take 4.7 GB. Sweeping each pair of scores once would cure that for `rank`, but the sweep and the top ranges would have to be rewritten and proved again. Keeping no saved orders would cure just the memory, and `order_at` would then sort on every call.
 - **Must `to_float` keep weights in order?** It rounds each part first, so 9007199254740998/27021597764222995 gives a higher float than 1/3, though it's lower. Rounding once would keep the order. The library call that does so can't be proved never to panic, so it would take a long division of our own.
-- **Must a program that says `must not panic` be able to use the package?** It can't, since Stet doesn't apply the package's claims to that line. Meeting it would mean replacing checks that catch the package's own bugs with silent defaults.
+- **Must a program that says `must not panic` be able to use the package?** It can't, since Stet doesn't apply the package's claims to that line. The way around that we know of is to replace checks that catch the package's own bugs with silent defaults.
 
 ## Rules that always hold
 1. The order that I'm given for a weight is the one that I'd get by sorting my items at that weight.
