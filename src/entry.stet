@@ -63,7 +63,7 @@ pub fn Entry.caught_by(self, chaser: Entry) -> Weight? {
 // How fast the blend rises with the weight.
 pub fn Entry.slope(self) -> i128 { i128(@second) - i128(@first) }
 
-fn distance(a: Int, b: Int) -> u64 { u64(i128(max(a, b)) - i128(min(a, b))) }
+pub fn distance(a: Int, b: Int) -> u64 { u64(i128(max(a, b)) - i128(min(a, b))) }
 
 pub spec fn Entry.is_caught_at(self, chaser: Entry, due: Weight?) -> Bool {
   (lead, deficit) = (@first - chaser.first, chaser.second - @second)
