@@ -1,0 +1,112 @@
+// Rules out the items that miss a stated worst, and turns the others' scores into marks.
+import ./entry { Entry }
+import ./scale { Ends, Mark, Scale, find_ends, in_lowest_terms, length, progress, rules_out }
+
+// `entries` has the remaining items, in input order. Their scores are their marks times
+// `denominator`. Both scales share it, so these whole numbers blend just as the marks do.
+pub type Marking {
+  pub readonly ends: (Ends?, Ends?),
+  pub readonly denominator: Int,
+  pub readonly entries: List<Entry>,
+  pub readonly ruled_out: List<RuledOut>,
+} where denominator > 0
+
+pub data Marks { item: Size, first: Mark, second: Mark }
+
+// An item, and which of its scores are worse than a stated worst. At least one is.
+pub data RuledOut { item: Size, by_first: Bool, by_second: Bool }
+
+pub type Score = first | second
+
+pub data EqualEnds { score: Score, number: Int }
+
+EqualEnds is Shown {
+  fn text(self) -> Text {
+    "the {@score.name} score's scale has {@number} as both its worst and its best"
+  }
+}
+
+pub data ScalesTooLong { first: Ends?, second: Ends? }
+
+ScalesTooLong is Shown {
+  fn text(self) -> Text {
+    scales = "{describe(@first)} and {describe(@second)}"
+    "the lengths of {scales} have a least common multiple above 2^63 - 1"
+  }
+}
+
+fn describe(ends: Ends?) -> Text {
+  if ends is some(known) { "a scale from {known}" } else { "a scale with no ends" }
+}
+
+// What a ranking without scales has to show.
+pub fn Marking.empty() -> Marking {
+  Marking { ends: (none, none), denominator: 1, entries: [], ruled_out: [] }
+}
+
+pub fn Marking.new(scored: [Entry], first: Scale, second: Scale) -> Marking
+    fails EqualEnds | ScalesTooLong {
+  check_ends(first, :first)
+  check_ends(second, :second)
+
+  // This comes before fitting, so that an item that's ruled out can't move an end.
+  (remaining, ruled_out) = screen(scored, first, second)
+  ends = (
+    find_ends(first, remaining.map(entry => entry.first)),
+    find_ends(second, remaining.map(entry => entry.second)),
+  )
+
+  denominator = least_common_multiple(length(ends.0), length(ends.1))
+    else fail ScalesTooLong { first: ends.0, second: ends.1 }
+
+  // A scale only lacks ends if no item remains.
+  (some(first_ends), some(second_ends)) = ends
+    else return Marking { ends, denominator, entries: [], ruled_out }
+
+  entries = remaining.map(entry => Entry {
+    index: entry.index,
+    first: numerator(first_ends, entry.first, denominator),
+    second: numerator(second_ends, entry.second, denominator),
+  })
+
+  Marking { ends, denominator, entries, ruled_out }
+}
+
+pub fn Marking.marks(self) -> List<Marks> {
+  @entries.map(entry => Marks {
+    item: entry.index,
+    first: in_lowest_terms(entry.first, @denominator),
+    second: in_lowest_terms(entry.second, @denominator),
+  })
+}
+
+fn check_ends(scale: Scale, score: Score) fails EqualEnds {
+  if scale is :stated(worst, best) and worst == best { fail EqualEnds { score, number: worst } }
+}
+
+fn screen(scored: [Entry], first: Scale, second: Scale) -> (List<Entry>, List<RuledOut>) {
+  var remaining = List<Entry>(), ruled_out = List<RuledOut>()
+  for entry in scored {
+    (by_first, by_second) = (rules_out(first, entry.first), rules_out(second, entry.second))
+    if by_first or by_second {
+      ruled_out.push(RuledOut { item: entry.index, by_first, by_second })
+    } else {
+      remaining.push(entry)
+    }
+  }
+
+  (remaining, ruled_out)
+}
+
+// Returns none if it doesn't fit in an Int.
+fn least_common_multiple(first: u64, second: u64) -> Int? {
+  require first > 0, second > 0
+
+  (a, b) = (try Int.of(first), try Int.of(second))
+  (a / a.gcd(b)).checked_mul(b)
+}
+
+// A score's mark, times a multiple of its scale's length.
+fn numerator(ends: Ends, score: Int, denominator: Int) -> Int {
+  Int(progress(ends, score)) * (denominator / Int(length(ends)))
+}

@@ -1,0 +1,34 @@
+fn scored(pairs: [(Int, Int)]) -> List<Entry> {
+  List.filled_by(pairs.size, index => Entry {
+    index,
+    first: pairs[index].0,
+    second: pairs[index].1,
+  })
+}
+
+test "both marks are put over the least common multiple of the lengths" {
+  marking = Marking(scored([(1, 1), (4, 3)]), :stated(4, 0), :stated(0, 6))
+  expect marking.denominator == 12 and marking.entries == scored([(9, 2), (0, 6)])
+  expect marking.marks().map(marks => "{marks.first} {marks.second}") == ["3/4 1/6", "0 1/2"]
+}
+
+test "an item that one score rules out doesn't move the other's ends" {
+  marking = Marking(scored([(99, 0), (5, 1), (3, 2)]), :fitted(:lower_is_better), :stated(1, 2))
+  expect marking.ruled_out == [RuledOut { item: 0, by_first: false, by_second: true }]
+  expect marking.ends.0 == Ends { worst: 5, best: 3 }
+  expect marking.entries.map(entry => entry.index) == [1, 2]
+}
+
+test "a least common multiple is the first number that both lengths divide" {
+  (a, b) = (each(1..=12), each(1..=12))
+  multiples = List.filled_by(b, times => a * (times + 1))
+  expect least_common_multiple(u64(a), u64(b)) == multiples.first_where(n => n % b == 0)
+}
+
+test "a least common multiple can be 2^63 - 1, and no more" {
+  most = u64(Int.max_value())
+  expect least_common_multiple(most, each(1, 49, most)) == Int.max_value()
+  expect least_common_multiple(49, most / 49) == Int.max_value()
+  expect least_common_multiple(most, 2) is none
+  expect least_common_multiple(most + 1, 1) is none and least_common_multiple(1, most + 1) is none
+}
