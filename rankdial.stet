@@ -2,6 +2,7 @@
 //
 // At weight w, an item's blend is (1 - w) * first + w * second. The highest blend ranks first, and
 // items with equal blends rank in their input order. Items are named by their index in the input.
+// With scales, the blend is of an item's two marks, and not of its scores.
 
 pub module
 
@@ -9,6 +10,8 @@ must not panic
 must terminate
 
 import ./src/entry
+import ./src/marking { Marking }
+import ./src/scale
 import ./src/ties
 import ./src/timeline { Timeline }
 import ./src/top
@@ -20,12 +23,21 @@ pub type Crossing = ties.Crossing
 pub type Tie = ties.Tie
 pub type Range = top.Range
 pub type Stay = top.Stay
+pub type Scale = scale.Scale
+pub type Direction = scale.Direction
+pub type Ends = scale.Ends
+pub type Mark = scale.Mark
+pub type Marks = marking.Marks
+pub type RuledOut = marking.RuledOut
+pub type Score = marking.Score
+pub type EqualEnds = marking.EqualEnds
+pub type ScalesTooLong = marking.ScalesTooLong
 
 // An item's index and scores. Callers only need this in proofs.
 pub type Entry = entry.Entry
 
 // The order of some items at every weight in a range.
-pub type Ranking { timeline: Timeline }
+pub type Ranking { timeline: Timeline, marking: Marking }
 
 pub data BackwardRange { from: Weight, to: Weight }
 
@@ -66,18 +78,49 @@ pub fn rank<Item>(
 
   if to.is_below(from) { fail BackwardRange { from, to } }
 
+  Ranking { timeline: Timeline(score(items, first, second), from, to), marking: Marking.empty() }
+}
+
+// Like `rank`, but blends each item's marks, which run from 0 at a scale's worst to 1 at its best.
+// An item that's worse than a stated worst is left out, and the others keep their indexes.
+pub fn rank_on_scales<Item>(
+  items: [Item],
+  first: fn(Item) -> Int,
+  first_scale: Scale,
+  second: fn(Item) -> Int,
+  second_scale: Scale,
+  from: Weight = Weight.zero(),
+  to: Weight = Weight.one(),
+) -> Ranking fails BackwardRange | EqualEnds | ScalesTooLong {
+  if to.is_below(from) { fail BackwardRange { from, to } }
+
+  marked = Marking(score(items, first, second), first_scale, second_scale)
+  Ranking { timeline: Timeline(marked.entries, from, to), marking: marked }
+}
+
+fn score<Item>(items: [Item], first: fn(Item) -> Int, second: fn(Item) -> Int) -> List<Entry> {
   var entries = List<Entry>()
   for index, item in items {
     entries.push(Entry { index, first: first(item), second: second(item) })
   }
 
-  Ranking { timeline: Timeline(entries, from, to) }
+  entries
 }
+
+// Returns the ends of the first scale and of the second. A fitted scale has none if no item
+// remains, and neither does a ranking without scales.
+pub fn Ranking.ends(self) -> (Ends?, Ends?) { @marking.ends }
+
+// Returns the marks of each remaining item, in input order. A ranking without scales has none.
+pub fn Ranking.marks(self) -> List<Marks> { @marking.marks() }
+
+// Returns the items that are worse than a stated worst, in input order.
+pub fn Ranking.ruled_out(self) -> List<RuledOut> { @marking.ruled_out }
 
 // Returns the lowest and the highest weight that the ranking covers.
 pub fn Ranking.bounds(self) -> (Weight, Weight) { (@timeline.from, @timeline.to) }
 
-// Returns every item's index, from the best item at this weight to the worst.
+// Returns every remaining item's index, from the best item at this weight to the worst.
 pub fn Ranking.order_at(self, weight: Weight) -> List<Size> fails OutsideRange {
   claim succeeds == (@bounds().0.at_most(weight) and weight.at_most(@bounds().1))
   claim if succeeds { is_direct_sort(result, @entries(), weight) }
@@ -119,7 +162,7 @@ pub fn Ranking.top_ranges(self, count: Size) -> List<List<Range>> {
   claim every ranges in result { top.are_apart(ranges) }
 
   stays = top.find_stays(@timeline, count)
-  var ranges = List.filled(@timeline.first_order.size, List<Range>())
+  var ranges = List.filled(@timeline.first_order.size + @marking.ruled_out.size, List<Range>())
   for at, stay in stays {
     invariant ranges.size == @entries().size
     invariant every item in 0..ranges.size {

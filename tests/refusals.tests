@@ -1,4 +1,6 @@
-import rankdial { BackwardRange, InvalidWeight, OutsideRange, Weight }
+import rankdial {
+  BackwardRange, Ends, EqualEnds, InvalidWeight, OutsideRange, Scale, ScalesTooLong, Weight,
+}
 
 test "a weight outside the range is named, with both ends of the range" {
   ranking = rankdial.rank([1, 2], n => n, n => -n, Weight(1, 4), Weight(2, 3))
@@ -46,4 +48,63 @@ test "a mix with no part of either score is refused" {
   }
 
   panic("expected a refusal")
+}
+
+fn rank_pairs(
+  items: [(Int, Int)],
+  first: Scale,
+  second: Scale,
+  from: Weight = Weight.zero(),
+  to: Weight = Weight.one(),
+) {
+  _ = rankdial.rank_on_scales(items, item => item.0, first, item => item.1, second, from, to)
+}
+
+fn words_of_refusal(first: Scale, second: Scale) -> Text {
+  rank_pairs([], first, second) catch e { return "{e}" }
+  panic("expected a refusal")
+}
+
+test "a stated scale with equal ends is named, and the first is checked first" {
+  expect rank_pairs([], :stated(5, 5), :stated(7, 7)) fails EqualEnds { score: :first, number: 5 }
+  expect rank_pairs([], :stated(5, 6), :stated(7, 7)) fails EqualEnds { score: :second, number: 7 }
+  expect words_of_refusal(:stated(5, 5), :stated(7, 7))
+    == "the first score's scale has 5 as both its worst and its best"
+}
+
+test "a backward range is refused before equal ends, and those before the limit" {
+  (from, to) = (Weight.one(), Weight.zero())
+  expect rank_pairs([], :stated(5, 5), :stated(7, 7), from, to) fails BackwardRange { .. }
+
+  too_long: Scale = :stated(-1, Int.max_value())
+  expect rank_pairs([], too_long, too_long, from, to) fails BackwardRange { .. }
+  expect rank_pairs([], too_long, :stated(7, 7)) fails EqualEnds { score: :second, number: 7 }
+}
+
+fn check_too_long(items: [(Int, Int)], first: Ends, second: Ends) {
+  higher: Scale = :fitted(:higher_is_better)
+  rank_pairs(items, higher, higher) catch ScalesTooLong(refusal) {
+    expect refusal == ScalesTooLong { first, second }
+    return
+  }
+
+  panic("expected a refusal")
+}
+
+test "fitted scales that are over the limit are named by their ends" {
+  long = 1 << 32
+  check_too_long(
+    [(long, 0), (0, long + 1)],
+    Ends { worst: 0, best: long },
+    Ends { worst: 0, best: long + 1 },
+  )
+
+  (low, high) = (Int.min_value(), Int.max_value())
+  check_too_long([(low, 0), (high, 1)], Ends { worst: low, best: high }, Ends { worst: 0, best: 1 })
+}
+
+test "a stated scale that's over the limit is refused even with no items" {
+  expect words_of_refusal(:fitted(:lower_is_better), :stated(0, Int.min_value()))
+    == "the lengths of a scale with no ends and a scale from 0 to -9223372036854775808 "
+      + "have a least common multiple above 2^63 - 1"
 }

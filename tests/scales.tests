@@ -1,0 +1,154 @@
+import rankdial { Ends, Mark, Marks, Ranking, RuledOut, Scale, Weight }
+
+const lower: Scale = :fitted(:lower_is_better)
+const higher: Scale = :fitted(:higher_is_better)
+
+// Each item is a price and a quality.
+const offers: List<(Int, Int)> = [(1000000, 40), (1100000, 70), (1500000, 90), (1250000, 65)]
+
+fn ranked(items: [(Int, Int)], price: Scale, quality: Scale) -> Ranking {
+  rankdial.rank_on_scales(items, item => item.0, price, item => item.1, quality)
+}
+
+fn marks(ranking: Ranking) -> List<Text> {
+  ranking.marks().map(each => "{each.item}: {each.first} {each.second}")
+}
+
+fn crossings(ranking: Ranking) -> List<Text> {
+  ranking.crossings().map(crossing => {
+    ties = crossing.ties.map(tie => "place {tie.place}, {tie.before} to {tie.after}")
+    "{crossing.weight}: {ties.join("; ")}"
+  })
+}
+
+fn leaders(ranking: Ranking) -> List<Text> {
+  ranking.leaders().map(stay => "{stay.item} {stay.range}")
+}
+
+fn top(ranking: Ranking, count: Size) -> List<Text> {
+  ranking.top_ranges(count).map(ranges => ranges.map(range => "{range}").join(" "))
+}
+
+fn check_four_offers(ranking: Ranking) {
+  expect ranking.ruled_out().is_empty()
+  expect marks(ranking) == ["0: 1 0", "1: 4/5 3/5", "2: 0 1", "3: 1/2 1/2"]
+  expect crossings(ranking) == [
+    "1/4: place 0, [0, 1] to [1, 0]",
+    "1/2: place 1, [0, 3, 2] to [2, 3, 0]",
+    "2/3: place 0, [1, 2] to [2, 1]",
+  ]
+
+  expect ranking.order_at(Weight(1, 2)) == [1, 0, 2, 3]
+  expect leaders(ranking) == ["0 [0, 1/4]", "1 (1/4, 2/3]", "2 (2/3, 1]"]
+}
+
+test "fitted scales give prices in cents no more say than quality" {
+  ranking = ranked(offers, lower, higher)
+  expect ranking.ends().0 == Ends { worst: 1500000, best: 1000000 }
+  expect ranking.ends().1 == Ends { worst: 40, best: 90 }
+  check_four_offers(ranking)
+}
+
+test "a ranking on scales can cover a narrower range" {
+  (from, to) = (Weight(1, 3), Weight(1, 2))
+  ranking = rankdial.rank_on_scales(offers, item => item.0, lower, item => item.1, higher, from, to)
+  expect crossings(ranking) == ["1/2: place 1, [0, 3, 2] to [2, 3, 0]"]
+  expect leaders(ranking) == ["1 [1/3, 1/2]"]
+}
+
+test "the same offers in other units, on a stated scale, rank alike" {
+  items = [(10000, -380), (11000, -290), (15000, -230), (12500, -305)]
+  check_four_offers(ranked(items, :stated(worst: 15000, best: 10000), higher))
+}
+
+test "an item that's ruled out moves no end, takes no place, and keeps its index" {
+  ranking = ranked([(200000, 39)] + offers, lower, :stated(worst: 40, best: 90))
+  expect ranking.ruled_out() == [RuledOut { item: 0, by_first: false, by_second: true }]
+  expect ranking.ends().0 == Ends { worst: 1500000, best: 1000000 }
+  expect ranking.order_at(Weight.zero()) == [1, 2, 4, 3]
+  expect leaders(ranking) == ["1 [0, 1/4]", "2 (1/4, 2/3]", "3 (2/3, 1]"]
+  expect crossings(ranking)[1] == "1/2: place 1, [1, 4, 3] to [3, 4, 1]"
+  expect top(ranking, 5) == ["", "[0, 1]", "[0, 1]", "[0, 1]", "[0, 1]"]
+}
+
+test "scores beyond best count as identical, and a score exactly at worst stays" {
+  items = [(100, 85), (100, 95), (50, 40), (201, 99), (300, 10)]
+  ranking = ranked(items, :stated(worst: 200, best: 0), :stated(worst: 40, best: 80))
+  expect ranking.ruled_out() == [
+    RuledOut { item: 3, by_first: true, by_second: false },
+    RuledOut { item: 4, by_first: true, by_second: true },
+  ]
+
+  expect marks(ranking) == ["0: 1/2 1", "1: 1/2 1", "2: 3/4 0"]
+  expect crossings(ranking) == ["1/5: place 0, [2, 0, 1] to [0, 1, 2]"]
+  expect ranking.order_at(Weight.one()) == [0, 1, 2]
+  expect leaders(ranking) == ["2 [0, 1/5)", "0 [1/5, 1]"]
+  expect top(ranking, 2) == ["[0, 1]", "[1/5, 1]", "[0, 1/5)", "", ""]
+}
+
+test "every mark is 1 on a fitted scale whose ends are equal" {
+  ranking = ranked([(30, 7), (10, 7), (20, 7)], lower, each(higher, lower))
+  expect ranking.ends().1 == Ends { worst: 7, best: 7 }
+  expect marks(ranking) == ["0: 0 1", "1: 1 1", "2: 1/2 1"]
+  expect ranking.order_at(Weight(1, 2)) == [1, 2, 0]
+  expect ranking.order_at(Weight.one()) == [0, 1, 2]
+  expect crossings(ranking) == ["1: place 0, [1, 2, 0] to [0, 2, 1]"]
+}
+
+test "ruling out every item is no refusal" {
+  ranking = ranked([(30, 7), (10, 7), (20, 7)], lower, :stated(worst: 8, best: 10))
+  expect ranking.ruled_out()
+    == List.filled_by(3, item => RuledOut { item, by_first: false, by_second: true })
+  expect ranking.ends().0 is none and ranking.ends().1 == Ends { worst: 8, best: 10 }
+  expect ranking.order_at(Weight(each(0..=2), 2)).is_empty() and ranking.marks().is_empty()
+  expect ranking.crossings().is_empty() and ranking.leaders().is_empty()
+  expect top(ranking, 3) == ["", "", ""]
+}
+
+test "scores far outside a stated scale don't count toward the limit" {
+  (low, high) = (Int.min_value(), Int.max_value())
+  items = [(low, 0), (50, high), (high, 5), (0, low)]
+  ranking = ranked(items, :stated(worst: 100, best: 0), :stated(worst: 0, best: 10))
+  expect ranking.ruled_out() == [
+    RuledOut { item: 2, by_first: true, by_second: false },
+    RuledOut { item: 3, by_first: false, by_second: true },
+  ]
+
+  expect marks(ranking) == ["0: 1 0", "1: 1/2 1"]
+  expect crossings(ranking) == ["1/3: place 0, [0, 1] to [1, 0]"]
+}
+
+test "long scales are exact if their lengths share enough factors" {
+  ranking = ranked([(1 << 62, 0), (0, 1)], :stated(0, 1 << 62), :stated(0, 1 << 61))
+  expect ranking.crossings().map(crossing => crossing.weight) == [Weight(1 << 61, (1 << 61) + 1)]
+  expect ranking.marks()[1] == Marks {
+    item: 1,
+    first: Mark { numerator: 0, denominator: 1 },
+    second: Mark { numerator: 1, denominator: 1 << 61 },
+  }
+}
+
+test "a ranking without scales has no ends or marks, and rules nobody out" {
+  ranking = rankdial.rank(offers, item => item.0, item => item.1)
+  expect ranking.ends() is (none, none)
+  expect ranking.marks().is_empty() and ranking.ruled_out().is_empty()
+}
+
+test "each score function is called once for each item, even one that's ruled out" {
+  var firsts = List<Int>(), seconds = List<Int>()
+  ranking = rankdial.rank_on_scales(
+    [3, 1, 2],
+    n => {
+      firsts.push(n)
+      n
+    },
+    :stated(worst: 2, best: 9),
+    n => {
+      seconds.push(n)
+      n
+    },
+    lower,
+  )
+  expect ranking.order_at(Weight.one()) == [2, 0]
+  expect firsts == [3, 1, 2] and seconds == [3, 1, 2]
+}
