@@ -40,24 +40,8 @@ test "a range that runs backward is refused" {
   }
 }
 
-fn model_crossing(items: [Scores], at: Fraction) -> Crossing {
-  before = model.order_beside(items, at, -1)
-  after = model.order_beside(items, at, 1)
-  var ties = List<Tie>(), place = 0
-  for tied in before.chunks_by(index => model.blend(items[index], at)) {
-    if tied.any(index => items[index] != items[tied[0]]) {
-      ties.push(Tie { place, before: tied, after: after[place..place + tied.size] })
-    }
-
-    place += tied.size
-  }
-
-  Crossing { weight: at.weight(), ties }
-}
-
 fn check_crossings(items: [Scores], from: Fraction, to: Fraction) {
-  expected = model.crossing_weights(items, from, to).map(at => model_crossing(items, at))
-  expect real_ranking(items, from, to).crossings() == expected
+  expect real_ranking(items, from, to).crossings() == model.crossings(items, from, to)
 }
 
 test "crossings match the model" (pairs: [(SmallScore, SmallScore)], a: Twelfths, b: Twelfths) {

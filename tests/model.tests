@@ -1,7 +1,7 @@
 // A slow, plain model, which tries every pair and sorts at every weight. It works in big integers,
 // and uses none of the package's arithmetic.
 import big { Integer }
-import rankdial { Ranking, Weight }
+import rankdial { Crossing, Ranking, Tie, Weight }
 
 pub data Scores { first: Int, second: Int }
 pub data Fraction { numerator: i128, denominator: i128 }
@@ -52,7 +52,7 @@ pub fn Fraction.weight(self) -> Weight {
   Weight.from_parts(u64(@denominator - @numerator), u64(@numerator))
 }
 
-fn times(a: i128, b: i128) -> Integer { Integer.from_i128(a).mul(Integer.from_i128(b)) }
+pub fn times(a: i128, b: i128) -> Integer { Integer.from_i128(a).mul(Integer.from_i128(b)) }
 
 pub fn Fraction.compare(self, other: Fraction) -> Int {
   times(@numerator, other.denominator).compare(times(other.numerator, @denominator))
@@ -94,6 +94,25 @@ pub fn crossing_weights(items: [Scores], from: Fraction, to: Fraction) -> List<F
 
   found.sort_with((a, b) => a.compare(b) < 0)
   found
+}
+
+pub fn crossings(items: [Scores], from: Fraction, to: Fraction) -> List<Crossing> {
+  crossing_weights(items, from, to).map(at => crossing_at(items, at))
+}
+
+fn crossing_at(items: [Scores], at: Fraction) -> Crossing {
+  before = order_beside(items, at, -1)
+  after = order_beside(items, at, 1)
+  var ties = List<Tie>(), place = 0
+  for tied in before.chunks_by(index => blend(items[index], at)) {
+    if tied.any(index => items[index] != items[tied[0]]) {
+      ties.push(Tie { place, before: tied, after: after[place..place + tied.size] })
+    }
+
+    place += tied.size
+  }
+
+  Crossing { weight: at.weight(), ties }
 }
 
 // The ends of the range, every crossing, and one weight between each of those and the next. The

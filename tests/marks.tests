@@ -1,0 +1,214 @@
+// Compares rankings on scales with a slow model, which keeps each mark as a fraction of its own.
+import big { Integer }
+import rankdial {
+  Crossing, Direction, Ends, EqualEnds, Mark, Ranking, RuledOut, Scale, ScalesTooLong, Score, Tie,
+}
+import ./model { Fraction, Scores, SmallScore, Twelfths }
+
+type SmallScale = stated(SmallScore, SmallScore) | fitted(Direction)
+
+// The ends are spread out, so that a scale often keeps most of the items.
+fn SmallScale.scale(self) -> Scale {
+  match self {
+    :stated(worst, best) => :stated(2 * worst, best)
+    :fitted(direction) => :fitted(direction)
+  }
+}
+
+data Request {
+  items: List<Scores>,
+  first: Scale,
+  second: Scale,
+  from: Fraction = model.zero,
+  to: Fraction = model.one,
+}
+
+fn Request.real_ranking(self) -> Ranking {
+  (from, to) = (@from.weight(), @to.weight())
+  rankdial.rank_on_scales(
+    @items,
+    item => item.first,
+    @first,
+    item => item.second,
+    @second,
+    from,
+    to,
+  )
+}
+
+// (score - worst) / (best - worst), with a positive denominator.
+fn share(worst: Int, best: Int, score: Int) -> Fraction {
+  span = i128(best) - worst
+  Fraction { numerator: (i128(score) - worst) * span.sign(), denominator: span.abs() }
+}
+
+fn misses(scale: Scale, score: Int) -> Bool {
+  scale is :stated(worst, best) and share(worst, best, score).numerator < 0
+}
+
+fn model_ends(scale: Scale, scores: [Int]) -> Ends? {
+  if scale is :stated(worst, best) { return Ends { worst, best } }
+  var worst_first = scores.sorted()
+  if scale is :fitted(:lower_is_better) { worst_first.reverse() }
+  Ends { worst: try worst_first.first(), best: try worst_first.last() }
+}
+
+fn model_mark(ends: Ends?, score: Int) -> Fraction {
+  Ends { worst, best } = ends else panic("an item remains, so its scales have ends")
+  mark = share(worst, best, score)
+  if worst == best or mark.numerator > mark.denominator { model.one } else { mark }
+}
+
+fn model_length(ends: Ends?) -> i128 {
+  ends.map(known => max((i128(known.best) - known.worst).abs(), 1)) else 1
+}
+
+fn gcd(a: i128, b: i128) -> i128 {
+  if b == 0 { a } else { gcd(b, a % b) }
+}
+
+fn reduced(mark: Fraction) -> Mark {
+  divisor = gcd(mark.numerator, mark.denominator)
+  Mark { numerator: Int(mark.numerator / divisor), denominator: Int(mark.denominator / divisor) }
+}
+
+data Marked { item: Size, first: Fraction, second: Fraction }
+
+// The numerator and the denominator of (1 - at) * first + at * second.
+fn Marked.blend(self, at: Fraction) -> (Integer, Integer) {
+  first = product(at.denominator - at.numerator, @first.numerator, @second.denominator)
+  second = product(at.numerator, @second.numerator, @first.denominator)
+  (first.add(second), product(at.denominator, @first.denominator, @second.denominator))
+}
+
+fn product(a: i128, b: i128, c: i128) -> Integer { model.times(a, b).mul(Integer.from_i128(c)) }
+
+fn direct_sort(marked: [Marked], at: Fraction) -> List<Size> {
+  var blends = marked.map(each => (each.item, each.blend(at)))
+  blends.sort_with(((_, a), (_, b)) => a.0.mul(b.1).compare(b.0.mul(a.1)) > 0)
+  blends.map(((item, _)) => item)
+}
+
+fn renumbered(crossings: [Crossing], index_of: fn(Size) -> Size) -> List<Crossing> {
+  crossings.map(crossing => Crossing {
+    weight: crossing.weight,
+    ties: crossing.ties.map(tie => {
+      Tie { place: tie.place, before: tie.before.map(index_of), after: tie.after.map(index_of) }
+    }),
+  })
+}
+
+fn check_against_model(request: Request) {
+  for (score, scale) in [(Score.first, request.first), (Score.second, request.second)] {
+    if scale is :stated(worst, best) and worst == best {
+      _ = request.real_ranking() catch EqualEnds(refusal) {
+        expect refusal == EqualEnds { score, number: worst }
+        return
+      }
+
+      panic("expected a refusal")
+    }
+  }
+
+  verdicts = List.filled_by(request.items.size, item => RuledOut {
+    item,
+    by_first: misses(request.first, request.items[item].first),
+    by_second: misses(request.second, request.items[item].second),
+  })
+
+  remaining =
+    verdicts.filter(each => not each.by_first and not each.by_second).map(each => each.item)
+  first = model_ends(request.first, remaining.map(item => request.items[item].first))
+  second = model_ends(request.second, remaining.map(item => request.items[item].second))
+  (a, b) = (model_length(first), model_length(second))
+  multiple = model.times(a / gcd(a, b), b).to_int()
+  ranking = request.real_ranking() catch ScalesTooLong(refusal) {
+    expect multiple is none and refusal == ScalesTooLong { first, second }
+    return
+  }
+
+  expect ranking.ends() == (first, second)
+  expect ranking.ruled_out() == verdicts.filter(each => each.by_first or each.by_second)
+
+  marked = remaining.map(item => Marked {
+    item,
+    first: model_mark(first, request.items[item].first),
+    second: model_mark(second, request.items[item].second),
+  })
+
+  expect ranking.marks().map(each => (each.item, each.first, each.second))
+    == marked.map(each => (each.item, reduced(each.first), reduced(each.second)))
+  check_answers(ranking, request, marked, multiple else panic("expected a refusal"))
+}
+
+fn check_answers(ranking: Ranking, request: Request, marked: [Marked], multiple: Int) {
+  // The model of crossings takes whole numbers.
+  whole = marked.map(each => Scores {
+    first: Int(each.first.numerator * multiple / each.first.denominator),
+    second: Int(each.second.numerator * multiple / each.second.denominator),
+  })
+
+  expect ranking.crossings()
+    == renumbered(model.crossings(whole, request.from, request.to), at => marked[at].item)
+
+  leaders = ranking.leaders()
+  tops = List.filled_by(request.items.size + 2, count => ranking.top_ranges(count))
+  for top in tops {
+    expect top.size == request.items.size
+    expect ranking.ruled_out().all(each => top[each.item].is_empty())
+  }
+
+  for at in model.telling_weights(whole, request.from, request.to) {
+    (weight, order) = (at.weight(), direct_sort(marked, at))
+    expect ranking.order_at(weight) == order
+    expect leaders.filter(stay => stay.range.has(weight)).map(stay => stay.item)
+      == order.first_items(1)
+    for count, top in tops {
+      for item, ranges in top {
+        expect ranges.any(range => range.has(weight)) == order.first_items(count).has(item)
+      }
+    }
+  }
+}
+
+test "a ranking on scales matches the model" (
+  pairs: [(SmallScore, SmallScore)],
+  first: SmallScale,
+  second: SmallScale,
+  a: Twelfths,
+  b: Twelfths,
+) {
+  (from, to) = model.range_of(a, b)
+  request = Request { items: model.few_scores(pairs), first: first.scale(), second: second.scale() }
+  check_against_model(request)
+  check_against_model(Request { ..request, from, to })
+}
+
+test "scores and scales of any size match the model" (
+  items: [Scores],
+  first: Scale,
+  second: Scale,
+) {
+  check_against_model(Request { items: items.first_items(8), first, second })
+}
+
+test "extreme scores match the model on scales at and just over the limit" {
+  (low, high) = (Int.min_value(), Int.max_value())
+  scales: List<Scale> = [
+    :stated(0, high),
+    :stated(high, 0),
+    :stated(low, -1),
+    :stated(-1, low),
+    :stated(low, 0),
+    :stated(-3, 46),
+    :stated(high, high - 2),
+    :fitted(:higher_is_better),
+    :fitted(:lower_is_better),
+  ]
+
+  check_against_model(Request {
+    items: model.extreme_scores(),
+    first: each(scales),
+    second: each(scales),
+  })
+}
