@@ -1,7 +1,8 @@
 // Compares rankings on scales with a slow model, which keeps each mark as a fraction of its own.
 import big { Integer }
 import rankdial {
-  Crossing, Direction, Ends, EqualEnds, Mark, Ranking, RuledOut, Scale, ScalesTooLong, Score, Tie,
+  Crossing, Direction, Ends, EqualEnds, Mark, Marks, Ranking, RuledOut, Scale, ScalesTooLong, Score,
+  Stay, Tie, Weight,
 }
 import ./model { Fraction, Scores, SmallScore, Twelfths }
 
@@ -211,4 +212,75 @@ test "extreme scores match the model on scales at and just over the limit" {
     first: each(scales),
     second: each(scales),
   })
+}
+
+// `index_of` gives the index in the second ranking of each item in the first.
+fn check_alike(ranking: Ranking, other: Ranking, index_of: fn(Size) -> Size) {
+  expect other.marks() == ranking.marks().map(each => Marks { ..each, item: index_of(each.item) })
+  expect other.crossings() == renumbered(ranking.crossings(), index_of)
+  expect other.leaders()
+    == ranking.leaders().map(stay => Stay { ..stay, item: index_of(stay.item) })
+  for step in 0..=12 {
+    expect other.order_at(Weight(step, 12)) == ranking.order_at(Weight(step, 12)).map(index_of)
+  }
+
+  for count in 0..=ranking.marks().size + 1 {
+    top = other.top_ranges(count)
+    for item, ranges in ranking.top_ranges(count) { expect top[index_of(item)] == ranges }
+  }
+}
+
+// A negative factor turns a score around, as from a price to a saving.
+data Conversion { factor: i16, offset: i32 } where factor != 0
+
+fn Conversion.score(self, score: Int) -> Int { score * @factor + @offset }
+
+fn Conversion.scale(self, scale: Scale) -> Scale {
+  match scale {
+    :stated(worst, best) => :stated(@score(worst), @score(best))
+    :fitted(_) if @factor > 0 => scale
+    :fitted(:higher_is_better) => :fitted(:lower_is_better)
+    :fitted(:lower_is_better) => :fitted(:higher_is_better)
+  }
+}
+
+test "changing a score's unit or its zero changes no answer" (
+  pairs: [(SmallScore, SmallScore)],
+  first: SmallScale,
+  second: SmallScale,
+  a: Conversion,
+  b: Conversion,
+) {
+  request = Request { items: model.few_scores(pairs), first: first.scale(), second: second.scale() }
+  converted = Request {
+    items: request.items.map(item => Scores {
+      first: a.score(item.first),
+      second: b.score(item.second),
+    }),
+    first: a.scale(request.first),
+    second: b.scale(request.second),
+  }
+
+  ranking = request.real_ranking() catch EqualEnds(_) { return }
+  other = converted.real_ranking()
+  expect other.ruled_out() == ranking.ruled_out()
+  check_alike(ranking, other, item => item)
+}
+
+test "adding an item that's ruled out changes nothing about the others but their indexes" (
+  pairs: [(SmallScore, SmallScore)],
+  first: SmallScale,
+  second: SmallScale,
+  added: Scores,
+  position: u8,
+) {
+  request = Request { items: model.few_scores(pairs), first: first.scale(), second: second.scale() }
+  if not misses(request.first, added.first) and not misses(request.second, added.second) { return }
+
+  at = Int(position) % (request.items.size + 1)
+  longer = Request { ..request, items: request.items[..at] + [added] + request.items[at..] }
+  ranking = request.real_ranking() catch EqualEnds(_) { return }
+  other = longer.real_ranking()
+  expect other.ends() == ranking.ends()
+  check_alike(ranking, other, item => if item < at { item } else { item + 1 })
 }
