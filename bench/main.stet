@@ -22,6 +22,21 @@ fn measure(title: Str, items: [(Int, Int)]) {
   timed("crossings", () => ranking.crossings().size)
 }
 
+// The first score's scale is fitted, and the second's rules out half of the items.
+fn measure_scales(items: [(Int, Int)]) {
+  start = Clock.monotonic()
+  ranking = rankdial.rank_on_scales(
+    items,
+    item => item.0,
+    :fitted(:higher_is_better),
+    item => item.1,
+    :stated(worst: 5 * items.size, best: 10 * items.size),
+  )
+  Console.print("{items.size} on scales: ranked in {(Clock.monotonic() - start).ms()} ms")
+  timed("marks", () => ranking.marks().size)
+  timed("crossings", () => ranking.crossings().size)
+}
+
 fn main() {
   var rng = random.new(1)
   for size in [1000, 5000] {
@@ -35,4 +50,5 @@ fn main() {
 
   passers = List.filled_by(10_000, n => (-1 - n, 20_000 - n))
   measure("of which half are identical", List.filled(10_000, (0, 0)) + passers)
+  measure_scales(List.filled_by(1_000_000, n => (10 * n, 10 * n + rng.below(50))))
 }

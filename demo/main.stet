@@ -4,17 +4,22 @@ import rankdial { Weight }
 data Offer { name: Text, price: Int, quality: Int }
 
 const offers: List<Offer> = [
-  Offer { name: "Alder", price: 20, quality: 40 },
-  Offer { name: "Birch", price: 30, quality: 70 },
-  Offer { name: "Cedar", price: 70, quality: 90 },
-  Offer { name: "Hazel", price: 45, quality: 65 },
+  Offer { name: "Alder", price: 1_000_000, quality: 40 },
+  Offer { name: "Birch", price: 1_100_000, quality: 70 },
+  Offer { name: "Cedar", price: 1_500_000, quality: 90 },
+  Offer { name: "Hazel", price: 1_250_000, quality: 65 },
 ]
 
 fn names(items: [Size]) -> Text { items.map(item => offers[item].name).join(", ") }
 
 fn main() {
-  // Higher scores are better, so the price is negated.
-  ranking = rankdial.rank(offers, offer => -offer.price, offer => offer.quality)
+  ranking = rankdial.rank_on_scales(
+    offers,
+    offer => offer.price,
+    :fitted(:lower_is_better),
+    offer => offer.quality,
+    :stated(worst: 40, best: 90),
+  )
   Console.print("At 40% quality: {names(ranking.order_at(Weight(40, 100)))}")
 
   Console.print("Crossings:")
