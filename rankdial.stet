@@ -9,7 +9,7 @@ pub module
 must not panic
 must terminate
 
-import ./src/entry
+import ./src/entry { entry_of, has_item, position_of }
 import ./src/marking { Marking }
 import ./src/scale
 import ./src/ties
@@ -37,7 +37,9 @@ pub type ScalesTooLong = marking.ScalesTooLong
 pub type Entry = entry.Entry
 
 // The order of some items at every weight in a range.
-pub type Ranking { timeline: Timeline, marking: Marking }
+pub type Ranking { timeline: Timeline, marking: Marking, scored: ProofOnly<List<Entry>> }
+  claim @timeline.input.size + @marking.ruled_out.size == @scored.size
+  claim every entry in @timeline.input { entry.index < @scored.size }
 
 pub data BackwardRange { from: Weight, to: Weight }
 
@@ -76,9 +78,17 @@ pub fn rank<Item>(
     }
   }
 
+  // Every item is ranked by its own scores, and none is skipped.
+  claim if succeeds { identical(result.ranked(), result.entries()) }
+
   if to.is_below(from) { fail BackwardRange { from, to } }
 
-  Ranking { timeline: Timeline(score(items, first, second), from, to), marking: Marking.empty() }
+  entries = score(items, first, second)
+  Ranking {
+    scored: proof_only(entries),
+    timeline: Timeline(entries, from, to),
+    marking: Marking.empty(),
+  }
 }
 
 // Like `rank`, but blends each item's marks, which run from 0 at a scale's worst to 1 at its best.
@@ -94,11 +104,20 @@ pub fn rank_on_scales<Item>(
 ) -> Ranking fails BackwardRange | EqualEnds | ScalesTooLong {
   if to.is_below(from) { fail BackwardRange { from, to } }
 
-  marked = Marking(score(items, first, second), first_scale, second_scale)
-  Ranking { timeline: Timeline(marked.entries, from, to), marking: marked }
+  entries = score(items, first, second)
+  marked = Marking(entries, first_scale, second_scale)
+  Ranking {
+    scored: proof_only(entries),
+    timeline: Timeline(marked.entries, from, to),
+    marking: marked,
+  }
 }
 
 fn score<Item>(items: [Item], first: fn(Item) -> Int, second: fn(Item) -> Int) -> List<Entry> {
+  claim result.size == items.size and every index, entry in result {
+    entry == Entry { index, first: first(items[index]), second: second(items[index]) }
+  }
+
   var entries = List<Entry>()
   for index, item in items {
     entries.push(Entry { index, first: first(item), second: second(item) })
@@ -123,7 +142,7 @@ pub fn Ranking.bounds(self) -> (Weight, Weight) { (@timeline.from, @timeline.to)
 // Returns every remaining item's index, from the best item at this weight to the worst.
 pub fn Ranking.order_at(self, weight: Weight) -> List<Size> fails OutsideRange {
   claim succeeds == (@bounds().0.at_most(weight) and weight.at_most(@bounds().1))
-  claim if succeeds { is_direct_sort(result, @entries(), weight) }
+  claim if succeeds { is_direct_sort(result, @ranked(), weight) }
   claim if fails OutsideRange(refusal) {
     identical(refusal.weight, weight) and identical((refusal.from, refusal.to), @bounds())
   }
@@ -137,14 +156,14 @@ pub fn Ranking.order_at(self, weight: Weight) -> List<Size> fails OutsideRange {
 // Returns each weight at which items with different scores tie, from the lowest to the highest.
 pub fn Ranking.crossings(self) -> List<Crossing> {
   claim ties.is_ascending(result, @bounds().0, @bounds().1)
-  claim ties.are_exact(result, @entries()) and ties.go_top_down(result)
-  claim ties.has_every_tie(result, @entries(), @bounds().0, @bounds().1)
-  claim ties.has_every_reversal(result, @entries(), @bounds().0, @bounds().1)
+  claim ties.are_exact(result, @ranked()) and ties.go_top_down(result)
+  claim ties.has_every_tie(result, @ranked(), @bounds().0, @bounds().1)
+  claim ties.has_every_reversal(result, @ranked(), @bounds().0, @bounds().1)
 
   // A ranking's memory is in proportion to its items and these crossings.
   claim @timeline.turns.size == ties.tie_count(result)
-  claim ties.tie_count(result) <= @entries().size * @entries().size
-  claim 8 * (@timeline.saved_entries() - @entries().size) <= ties.tied_items(result)
+  claim ties.tie_count(result) <= @ranked().size * @ranked().size
+  claim 8 * (@timeline.saved_entries() - @ranked().size) <= ties.tied_items(result)
 
   ties.find_crossings(@timeline)
 }
@@ -199,22 +218,26 @@ pub fn Ranking.leaders(self) -> List<Stay> {
 
 // The weight is in the range, and fewer than `count` items rank above this one there.
 pub spec fn Ranking.is_among_top(self, item: Size, count: Size, weight: Weight) -> Bool {
-  entry = @entries().get(item) else return false
+  entry = @ranked().get(position_of(@ranked(), item)) else return false
   @bounds().0.at_most(weight)
     and weight.at_most(@bounds().1)
-    and @entries().count(other => other.ranks_above(entry, weight)) < count
+    and @ranked().count(other => other.ranks_above(entry, weight)) < count
 }
 
 // The scores that the items were given, in input order.
-pub spec fn Ranking.entries(self) -> [Entry] { @timeline.input }
+pub spec fn Ranking.entries(self) -> [Entry] { @scored }
+
+// What's blended. Without scales, it's the entries. With them, it's those of the remaining items,
+// with whole numbers in proportion to their marks.
+pub spec fn Ranking.ranked(self) -> [Entry] { @timeline.input }
 
 // The order names every entry, and each ranks above all that follow it. Only one order does that.
 pub spec fn is_direct_sort(order: [Size], entries: [Entry], weight: Weight) -> Bool {
   order.size == entries.size
-    and (every index in order { index < entries.size })
+    and (every index in order { has_item(entries, index) })
     and every lower in 0..order.size {
       every upper in 0..lower {
-        entries[order[upper]].ranks_above(entries[order[lower]], weight)
+        entry_of(entries, order[upper]).ranks_above(entry_of(entries, order[lower]), weight)
       }
     }
 }

@@ -29,9 +29,29 @@ internal spec fn Entry.is_ahead_of(self, other: Entry, weight: Weight, side: Sid
   if side is :just_below { @slope() < other.slope() } else { @slope() > other.slope() }
 }
 
-// Each entry has its own position as its index, as the input does.
+// Each entry has an index of its own. The indexes skip any items that are ruled out.
 pub spec fn is_numbered(entries: [Entry]) -> Bool {
-  every index, entry in entries { entry.index == index }
+  every at, entry in entries { position_of(entries, entry.index) == at }
+}
+
+// Where an item's entry is, or the number of entries if it has none.
+pub spec fn position_of(entries: [Entry], item: Int) -> Int {
+  opaque
+
+  claim 0 <= result <= entries.size
+  claim if result < entries.size { entries[result].index == item }
+  claim every at in 0..result { entries[at].index != item }
+
+  entries.find_where(entry => entry.index == item) else entries.size
+}
+
+pub spec fn has_item(entries: [Entry], item: Int) -> Bool {
+  position_of(entries, item) < entries.size
+}
+
+// This only means something if the item has an entry.
+pub spec fn entry_of(entries: [Entry], item: Int) -> Entry {
+  entries.get(position_of(entries, item)) else Entry { index: 0, first: 0, second: 0 }
 }
 
 // Whether this entry has the higher blend. A blend can overflow an i128, so this weighs the lead in

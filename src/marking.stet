@@ -1,5 +1,5 @@
 // Rules out the items that miss a stated worst, and turns the others' scores into marks.
-import ./entry { Entry }
+import ./entry { Entry, is_numbered }
 import ./scale { Ends, Mark, Scale, find_ends, in_lowest_terms, length, progress, rules_out }
 
 // `entries` has the remaining items, in input order. Their scores are their marks times
@@ -10,6 +10,7 @@ pub type Marking {
   pub readonly entries: List<Entry>,
   pub readonly ruled_out: List<RuledOut>,
 } where denominator > 0
+  claim is_numbered(@entries) and every entry in @entries { entry.first >= 0 and entry.second >= 0 }
 
 pub data Marks { item: Size, first: Mark, second: Mark }
 
@@ -46,6 +47,12 @@ pub fn Marking.empty() -> Marking {
 
 pub fn Marking.new(scored: [Entry], first: Scale, second: Scale) -> Marking
     fails EqualEnds | ScalesTooLong {
+  proved require every index, entry in scored { entry.index == index }
+  claim if succeeds { result.entries.size + result.ruled_out.size == scored.size }
+  claim if succeeds {
+    every entry in result.entries { entry.index < scored.size }
+  }
+
   check_ends(first, :first)
   check_ends(second, :second)
 
@@ -85,8 +92,15 @@ fn check_ends(scale: Scale, score: Score) fails EqualEnds {
 }
 
 fn screen(scored: [Entry], first: Scale, second: Scale) -> (List<Entry>, List<RuledOut>) {
+  proved require every index, entry in scored { entry.index == index }
+  claim result.0.size + result.1.size == scored.size
+  claim every entry in result.0 { entry.index < scored.size }
+  claim result.0.all_distinct(entry => entry.index)
+
   var remaining = List<Entry>(), ruled_out = List<RuledOut>()
-  for entry in scored {
+  for at, entry in scored {
+    invariant every kept in remaining { kept.index < at }
+
     (by_first, by_second) = (rules_out(first, entry.first), rules_out(second, entry.second))
     if by_first or by_second {
       ruled_out.push(RuledOut { item: entry.index, by_first, by_second })
@@ -101,6 +115,7 @@ fn screen(scored: [Entry], first: Scale, second: Scale) -> (List<Entry>, List<Ru
 // Returns none if it doesn't fit in an Int.
 fn least_common_multiple(first: u64, second: u64) -> Int? {
   require first > 0, second > 0
+  claim if result is some(multiple) { multiple >= max(first, second) }
 
   (a, b) = (try Int.of(first), try Int.of(second))
   (a / a.gcd(b)).checked_mul(b)
@@ -108,5 +123,8 @@ fn least_common_multiple(first: u64, second: u64) -> Int? {
 
 // A score's mark, times a multiple of its scale's length.
 fn numerator(ends: Ends, score: Int, denominator: Int) -> Int {
+  proved require length(ends) <= denominator
+  claim 0 <= result <= denominator
+
   Int(progress(ends, score)) * (denominator / Int(length(ends)))
 }

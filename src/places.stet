@@ -1,6 +1,9 @@
 // Says who is among the top few by counting the entries ahead, and shows when that can change.
 // This module is only for proofs.
-import ./entry { Entry, Side, is_numbered, leads_between, same_weight_same_lead, tie_only_once }
+import ./entry {
+  Entry, Side, entry_of, has_item, is_numbered, leads_between, position_of, same_weight_same_lead,
+  tie_only_once,
+}
 import ./ties { count_above, lists_tie }
 import ./weight { Weight }
 
@@ -10,7 +13,7 @@ pub spec fn place_of(entries: [Entry], entry: Entry, weight: Weight, side: Side)
 }
 
 pub spec fn is_top(input: [Entry], count: Int, item: Int, weight: Weight, side: Side) -> Bool {
-  0 <= item < input.size and place_of(input, input[item], weight, side) < count
+  has_item(input, item) and place_of(input, entry_of(input, item), weight, side) < count
 }
 
 // Each entry in the first `count` places is ahead of all the rest, or else has the same scores. A
@@ -53,11 +56,12 @@ pub proof fn same_weight_same_top(
   require weight.at_most(equal), equal.at_most(weight)
   claim is_top(input, count, item, weight, :at) == is_top(input, count, item, equal, :at)
 
-  if 0 <= item < input.size {
+  if has_item(input, item) {
     prove every other in input {
-      other.is_ahead_of(input[item], weight, :at) == other.is_ahead_of(input[item], equal, :at)
+      other.is_ahead_of(entry_of(input, item), weight, :at)
+        == other.is_ahead_of(entry_of(input, item), equal, :at)
     } by {
-      same_weight_same_lead(other, input[item], weight, equal)
+      same_weight_same_lead(other, entry_of(input, item), weight, equal)
     }
   }
 }
@@ -72,19 +76,23 @@ pub proof fn tie_decides_top(
   seats: Int,
 ) {
   require is_numbered(input), lists_tie(items, input, member, weight, side), 0 < seats < items.size
-  claim every item in 0..input.size {
+  claim every item: Size {
     is_top(input, count_above(input, member, weight) + seats, item, weight, side)
-      == (input[item].blend(weight) > member.blend(weight) or items[..seats].has(item))
+      == (items[..seats].has(item)
+        or (has_item(input, item) and entry_of(input, item).blend(weight) > member.blend(weight)))
   }
 
   start = count_above(input, member, weight)
-  prove every at, item in items { place_of(input, input[item], weight, side) == start + at } by {
+  prove every at, item in items {
+    place_of(input, entry_of(input, item), weight, side) == start + at
+  } by {
     place_in_tie(items, input, member, weight, side, at)
   }
 
   prove every entry in input {
     if entry.blend(weight) < member.blend(weight) {
-      place_of(input, entry, weight, side) >= place_of(input, input[items[seats]], weight, side)
+      place_of(input, entry, weight, side)
+        >= place_of(input, entry_of(input, items[seats]), weight, side)
     }
   }
 }
@@ -98,10 +106,11 @@ proof fn place_in_tie(
   at: Int,
 ) {
   require is_numbered(input), lists_tie(items, input, member, weight, side), 0 <= at < items.size
-  claim place_of(input, input[items[at]], weight, side) == count_above(input, member, weight) + at
+  claim place_of(input, entry_of(input, items[at]), weight, side)
+    == count_above(input, member, weight) + at
   decreases at
 
-  entry = input[items[at]]
+  entry = entry_of(input, items[at])
   if at == 0 {
     count_same(
       input,
@@ -110,10 +119,10 @@ proof fn place_in_tie(
     )
   } else {
     place_in_tie(items, input, member, weight, side, at - 1)
-    previous = input[items[at - 1]]
+    previous = entry_of(input, items[at - 1])
     count_differs_at(
       input,
-      items[at - 1],
+      position_of(input, items[at - 1]),
       other => other.is_ahead_of(entry, weight, side),
       other => other.is_ahead_of(previous, weight, side),
     )
@@ -130,7 +139,7 @@ pub proof fn same_cut_same_top(
 ) {
   require is_permutation(order, input)
   require is_cut(order, count, one.0, one.1), is_cut(order, count, other.0, other.1)
-  claim every item in 0..input.size {
+  claim every item: Size {
     is_top(input, count, item, one.0, one.1) == is_top(input, count, item, other.0, other.1)
   }
 

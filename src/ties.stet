@@ -1,5 +1,7 @@
 // Describes a sweep's turns as a caller sees them.
-import ./entry { Entry, Side, is_numbered, same_weight_same_lead, steeper_keeps_lead }
+import ./entry {
+  Entry, Side, entry_of, has_item, is_numbered, same_weight_same_lead, steeper_keeps_lead,
+}
 import ./sweep { Turn, is_next_turn, is_whole_tie, reached, replayed, turned, turned_places }
 import ./timeline { Timeline, total_moves }
 import ./weight { Weight }
@@ -118,7 +120,7 @@ pub spec fn are_exact(crossings: [Crossing], input: [Entry]) -> Bool {
 // below all the higher blends.
 pub spec fn Tie.is_exact(self, input: [Entry], weight: Weight) -> Bool {
   item = @before.first() else return false
-  first = input.get(item) else return false
+  first = entry_of(input, item)
   lists_tie(@before, input, first, weight, :just_below)
     and lists_tie(@after, input, first, weight, :just_above)
     and @place == count_above(input, first, weight)
@@ -136,14 +138,14 @@ pub spec fn lists_tie(
   side: Side,
 ) -> Bool {
   (every item in items {
-    item < input.size and input[item].blend(weight) == member.blend(weight)
+    has_item(input, item) and entry_of(input, item).blend(weight) == member.blend(weight)
   })
     and (every entry in input {
       if entry.blend(weight) == member.blend(weight) { items.has(entry.index) }
     })
     and every lower in 0..items.size {
       every upper in 0..lower {
-        input[items[upper]].is_ahead_of(input[items[lower]], weight, side)
+        entry_of(input, items[upper]).is_ahead_of(entry_of(input, items[lower]), weight, side)
       }
     }
 }

@@ -1,5 +1,5 @@
 // Finds the ranges of weights over which items hold one of the top places.
-import ./entry { Entry, Side, is_numbered, tie_only_once }
+import ./entry { Entry, Side, entry_of, has_item, is_numbered, tie_only_once }
 import ./places { is_cut, is_top }
 import ./sweep { Turn, is_next_turn, reached, replayed, turned }
 import ./timeline { Timeline, is_settled }
@@ -34,7 +34,7 @@ pub data Stay { item: Size, range: Range }
 // Returns every stay among the first `count` places, in the order that they begin.
 pub fn find_stays(timeline: Timeline, count: Size) -> List<Stay> {
   claim are_exact(result, timeline.input, count, timeline.from, timeline.to)
-  claim are_tidy(result) and every stay in result { stay.item < timeline.input.size }
+  claim are_tidy(result) and every stay in result { has_item(timeline.input, stay.item) }
 
   var roster = first_roster(timeline, count)
   spec var now = Instant { weight: timeline.from, when: :at }

@@ -83,3 +83,11 @@ pub proof fn tie_only_once(a: Entry, b: Entry, weight: Weight, other: Weight) {
   if weight.at_most(other) { steeper_keeps_lead(steep, flat, weight, other) }
   if other.at_most(weight) { steeper_keeps_lead(steep, flat, other, weight) }
 }
+
+// If no item is ruled out, each entry is at its own index.
+proof fn index_is_position(entries: [Entry], item: Int) {
+  about position_of(entries, item)
+  claim if every at, entry in entries { entry.index == at } {
+    position_of(entries, item) == if 0 <= item < entries.size { item } else { entries.size }
+  }
+}

@@ -59,6 +59,12 @@ proof fn listed_as_sorted(
   }
 }
 
+proof fn tied_pair_shares_a_blend(tie: Tie, entries: [Entry], at: Weight, a: Size, b: Size) {
+  require every index, entry in entries { entry.index == index }
+  require tie.is_exact(entries, at), has_pair(tie, a, b)
+  claim a < entries.size and b < entries.size and entries[a].blend(at) == entries[b].blend(at)
+}
+
 proof fn every_tie_is_found(
   crossings: [Crossing],
   items: [Item],
@@ -88,6 +94,10 @@ proof fn every_tie_is_found(
     prove ties.meet(crossings, a, b)
     if crossings.first_where(crossing => crossing.ties.any(tie => has_pair(tie, a, b)))
         is some(found) {
+      if found.ties.first_where(tie => has_pair(tie, a, b)) is some(tie) {
+        tied_pair_shares_a_blend(tie, entries, found.weight, a, b)
+      }
+
       tie_only_once(entries[a], entries[b], weight, found.weight)
     }
   }
@@ -119,6 +129,8 @@ proof fn pairs_tie_once(
       }
     }
   } by {
+    tied_pair_shares_a_blend(this, entries, one.weight, a, b)
+    tied_pair_shares_a_blend(that, entries, other.weight, a, b)
     tie_only_once(entries[a], entries[b], one.weight, other.weight)
     if i != j { weights_rise(crossings, from, to, min(i, j), max(i, j)) }
     prove i == j

@@ -26,7 +26,10 @@ spec fn keeps_meetings(earlier: [Crossing], later: [Crossing]) -> Bool {
 // An order has each entry of the input, once.
 pub proof fn order_has_the_input(order: [Entry], input: [Entry]) {
   require is_numbered(input), is_permutation(order, input)
-  claim every entry in order { entry.index < input.size and input[entry.index] == entry }
+  claim every entry in order {
+    has_item(input, entry.index) and entry_of(input, entry.index) == entry
+  }
+
   claim every entry in input { order.has(entry) }
   claim order.all_distinct(entry => entry.index)
 }
@@ -75,7 +78,7 @@ proof fn equal_weights_tie_alike(tie: Tie, input: [Entry], weight: Weight, equal
   require tie.is_exact(input, weight), weight.at_most(equal), equal.at_most(weight)
   claim tie.is_exact(input, equal)
 
-  first = input[tie.before[0]]
+  first = entry_of(input, tie.before[0])
   prove every entry in input {
     (entry.blend(weight) > first.blend(weight)) == (entry.blend(equal) > first.blend(equal))
       and (entry.blend(weight) == first.blend(weight)) == (entry.blend(equal) == first.blend(equal))

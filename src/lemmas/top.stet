@@ -13,7 +13,7 @@ spec fn Roster.is_right_before(self, timeline: Timeline, count: Size, now: Insta
   identical(@last_weight, timeline.to)
     and timeline.from.at_most(now.weight)
     and @is_sound(now)
-    and (every stay in @stays { stay.item < timeline.input.size })
+    and (every stay in @stays { has_item(timeline.input, stay.item) })
     and every item: Size {
       every weight: Weight {
         if is_past(weight, now) {
@@ -225,12 +225,12 @@ spec fn are_seated(
 ) -> Bool {
   items.all_distinct(item => item)
     and (every item in items {
-      item < input.size and input[item].blend(weight) == member.blend(weight)
+      has_item(input, item) and entry_of(input, item).blend(weight) == member.blend(weight)
     })
     and every item: Size {
       is_top(input, count, item, weight, side)
         == (items.has(item)
-          or (item < input.size and input[item].blend(weight) > member.blend(weight)))
+          or (has_item(input, item) and entry_of(input, item).blend(weight) > member.blend(weight)))
     }
 }
 
