@@ -11,7 +11,7 @@ must terminate
 
 import ./src/entry { entry_of, has_item, position_of }
 import ./src/marking { Marking }
-import ./src/scale
+import ./src/scale { has_equal_ends }
 import ./src/ties
 import ./src/timeline { Timeline }
 import ./src/top
@@ -102,6 +102,20 @@ pub fn rank_on_scales<Item>(
   from: Weight = Weight.zero(),
   to: Weight = Weight.one(),
 ) -> Ranking fails BackwardRange | EqualEnds | ScalesTooLong {
+  spec scores = score(items, first, second)
+
+  claim (fails BackwardRange) == not from.at_most(to)
+  claim (fails EqualEnds)
+    == (from.at_most(to) and (has_equal_ends(first_scale) or has_equal_ends(second_scale)))
+  claim if fails BackwardRange(refusal) { identical(refusal, BackwardRange { from, to }) }
+  claim if fails EqualEnds(refusal) { refusal.is_of(first_scale, second_scale) }
+  claim if fails ScalesTooLong(refusal) { refusal.is_of(scores, first_scale, second_scale) }
+  claim if succeeds {
+    identical(result.bounds(), (from, to)) and result.entries() == scores
+  }
+
+  claim if succeeds { result.is_on_scales(first_scale, second_scale) }
+
   if to.is_below(from) { fail BackwardRange { from, to } }
 
   entries = score(items, first, second)
@@ -230,6 +244,12 @@ pub spec fn Ranking.entries(self) -> [Entry] { @scored }
 // What's blended. Without scales, it's the entries. With them, it's those of the remaining items,
 // with whole numbers in proportion to their marks.
 pub spec fn Ranking.ranked(self) -> [Entry] { @timeline.input }
+
+// Just the items that miss a stated worst are ruled out, and what's blended is the exact marks of
+// the rest, all times one positive number.
+pub spec fn Ranking.is_on_scales(self, first: Scale, second: Scale) -> Bool {
+  @marking.is_of(@entries(), first, second) and @ranked() == @marking.entries
+}
 
 // The order names every entry, and each ranks above all that follow it. Only one order does that.
 pub spec fn is_direct_sort(order: [Size], entries: [Entry], weight: Weight) -> Bool {

@@ -1,6 +1,11 @@
 // Rules out the items that miss a stated worst, and turns the others' scores into marks.
 import ./entry { Entry, is_numbered }
-import ./scale { Ends, Mark, Scale, find_ends, in_lowest_terms, length, progress, rules_out }
+import ./scale {
+  Ends, Mark, Scale, are_ends, find_ends, has_equal_ends, in_lowest_terms, is_fraction, is_mark,
+  length, misses, progress, reaches_worst, rules_out, span,
+}
+
+part lemmas/marking
 
 // `entries` has the remaining items, in input order. Their scores are their marks times
 // `denominator`. Both scales share it, so these whole numbers blend just as the marks do.
@@ -53,6 +58,11 @@ pub fn Marking.new(scored: [Entry], first: Scale, second: Scale) -> Marking
     every entry in result.entries { entry.index < scored.size }
   }
 
+  claim if succeeds { result.is_of(scored, first, second) }
+  claim (fails EqualEnds) == (has_equal_ends(first) or has_equal_ends(second))
+  claim if fails EqualEnds(refusal) { refusal.is_of(first, second) }
+  claim if fails ScalesTooLong(refusal) { refusal.is_of(scored, first, second) }
+
   check_ends(first, :first)
   check_ends(second, :second)
 
@@ -80,6 +90,12 @@ pub fn Marking.new(scored: [Entry], first: Scale, second: Scale) -> Marking
 }
 
 pub fn Marking.marks(self) -> List<Marks> {
+  claim result.size == @entries.size and every at, marks in result {
+    marks.item == @entries[at].index
+      and is_fraction(marks.first, @entries[at].first, @denominator)
+      and is_fraction(marks.second, @entries[at].second, @denominator)
+  }
+
   @entries.map(entry => Marks {
     item: entry.index,
     first: in_lowest_terms(entry.first, @denominator),
@@ -93,13 +109,17 @@ fn check_ends(scale: Scale, score: Score) fails EqualEnds {
 
 fn screen(scored: [Entry], first: Scale, second: Scale) -> (List<Entry>, List<RuledOut>) {
   proved require every index, entry in scored { entry.index == index }
+  proved require not has_equal_ends(first) and not has_equal_ends(second)
   claim result.0.size + result.1.size == scored.size
-  claim every entry in result.0 { entry.index < scored.size }
+  claim result.0 == remaining_of(scored, first, second)
+  claim result.1 == ruled_out_of(scored, first, second)
   claim result.0.all_distinct(entry => entry.index)
 
   var remaining = List<Entry>(), ruled_out = List<RuledOut>()
   for at, entry in scored {
     invariant every kept in remaining { kept.index < at }
+    invariant remaining == remaining_of(scored[..at], first, second)
+    invariant ruled_out == ruled_out_of(scored[..at], first, second)
 
     (by_first, by_second) = (rules_out(first, entry.first), rules_out(second, entry.second))
     if by_first or by_second {
@@ -115,16 +135,82 @@ fn screen(scored: [Entry], first: Scale, second: Scale) -> (List<Entry>, List<Ru
 // Returns none if it doesn't fit in an Int.
 fn least_common_multiple(first: u64, second: u64) -> Int? {
   require first > 0, second > 0
-  claim if result is some(multiple) { multiple >= max(first, second) }
+  claim if result is some(multiple) { is_common_multiple(multiple, first, second) }
+  claim if result is none {
+    every n: Int { not is_common_multiple(n, first, second) }
+  }
 
   (a, b) = (try Int.of(first), try Int.of(second))
+  prove every n: Int {
+    if is_common_multiple(n, a, b) { a / a.gcd(b) * b <= n }
+  } by {
+    no_multiple_is_less(a, b, n)
+  }
+
   (a / a.gcd(b)).checked_mul(b)
 }
 
 // A score's mark, times a multiple of its scale's length.
 fn numerator(ends: Ends, score: Int, denominator: Int) -> Int {
-  proved require length(ends) <= denominator
+  proved require span(ends) <= denominator and denominator % span(ends) == 0
   claim 0 <= result <= denominator
+  claim if reaches_worst(ends, score) { is_mark(result, denominator, ends, score) }
 
   Int(progress(ends, score)) * (denominator / Int(length(ends)))
+}
+
+// Just the right items are ruled out, the ends are those of the rest, and every mark is exact.
+pub spec fn Marking.is_of(self, scored: [Entry], first: Scale, second: Scale) -> Bool {
+  remaining = remaining_of(scored, first, second)
+  @ruled_out == ruled_out_of(scored, first, second)
+    and are_both_ends(@ends, remaining, first, second)
+    and is_common_multiple(@denominator, span(@ends.0), span(@ends.1))
+    and @entries.size == remaining.size
+    and every at, entry in @entries {
+      entry.index == remaining[at].index
+        and is_mark(entry.first, @denominator, @ends.0, remaining[at].first)
+        and is_mark(entry.second, @denominator, @ends.1, remaining[at].second)
+    }
+}
+
+// It names the first scale that has equal ends.
+pub spec fn EqualEnds.is_of(self, first: Scale, second: Scale) -> Bool {
+  match @score {
+    :first => first == :stated(@number, @number)
+    :second => second == :stated(@number, @number) and not has_equal_ends(first)
+  }
+}
+
+// It names the right ends, and no Int is a multiple of both lengths.
+pub spec fn ScalesTooLong.is_of(self, scored: [Entry], first: Scale, second: Scale) -> Bool {
+  are_both_ends((@first, @second), remaining_of(scored, first, second), first, second)
+    and every n: Int { not is_common_multiple(n, span(@first), span(@second)) }
+}
+
+pub spec fn remaining_of(scored: [Entry], first: Scale, second: Scale) -> [Entry] {
+  scored.filter(entry => not misses(first, entry.first) and not misses(second, entry.second))
+}
+
+spec fn ruled_out_of(scored: [Entry], first: Scale, second: Scale) -> [RuledOut] {
+  verdicts = scored.map(entry => RuledOut {
+    item: entry.index,
+    by_first: misses(first, entry.first),
+    by_second: misses(second, entry.second),
+  })
+
+  verdicts.filter(verdict => verdict.by_first or verdict.by_second)
+}
+
+spec fn are_both_ends(
+  ends: (Ends?, Ends?),
+  remaining: [Entry],
+  first: Scale,
+  second: Scale,
+) -> Bool {
+  are_ends(ends.0, first, remaining.map(entry => entry.first))
+    and are_ends(ends.1, second, remaining.map(entry => entry.second))
+}
+
+spec fn is_common_multiple(n: Int, a: Int, b: Int) -> Bool {
+  0 < a <= n and 0 < b <= n and n % a == 0 and n % b == 0
 }

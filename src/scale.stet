@@ -24,12 +24,16 @@ Mark is Shown {
 }
 
 pub fn rules_out(scale: Scale, score: Int) -> Bool {
+  claim has_equal_ends(scale) or result == misses(scale, score)
+
   :stated(worst, best) = scale else return false
   if worst < best { score < worst } else { score > worst }
 }
 
 // The scores are those of the items that aren't ruled out.
 pub fn find_ends(scale: Scale, scores: [Int]) -> Ends? {
+  claim are_ends(result, scale, scores)
+
   match scale {
     :stated(worst, best) => Ends { worst, best }
     :fitted(:higher_is_better) => Ends { worst: try scores.min(), best: try scores.max() }
@@ -39,17 +43,66 @@ pub fn find_ends(scale: Scale, scores: [Int]) -> Ends? {
 
 // The distance between the ends, or 1 if they're equal or absent.
 pub fn length(ends: Ends?) -> u64 {
+  claim result == span(ends)
+
   if ends is some(Ends { worst, best }) and worst != best { distance(worst, best) } else { 1 }
 }
 
 // A score's mark, times the scale's length. The score is no worse than the worst end.
 pub fn progress(ends: Ends, score: Int) -> u64 {
+  claim result <= span(ends)
+  claim if reaches_worst(ends, score) { is_mark(result, span(ends), ends, score) }
+
   if ends.worst == ends.best { 1 } else { min(distance(ends.worst, score), length(ends)) }
 }
 
 pub fn in_lowest_terms(numerator: Int, denominator: Int) -> Mark {
   require numerator >= 0, denominator > 0
+  claim is_fraction(result, numerator, denominator)
 
   divisor = numerator.gcd(denominator)
   Mark { numerator: numerator / divisor, denominator: denominator / divisor }
+}
+
+pub spec fn has_equal_ends(scale: Scale) -> Bool { scale is :stated(worst, best) and worst == best }
+
+// The score is worse than a stated worst.
+pub spec fn misses(scale: Scale, score: Int) -> Bool {
+  scale is :stated(worst, best) and (score < worst < best or best < worst < score)
+}
+
+pub spec fn reaches_worst(ends: Ends, score: Int) -> Bool {
+  not misses(:stated(ends.worst, ends.best), score)
+}
+
+// A stated scale's ends are as given. A fitted one's are two of the scores, with the rest between.
+pub spec fn are_ends(ends: Ends?, scale: Scale, scores: [Int]) -> Bool {
+  Ends { worst, best } = ends else return scale is :fitted(_) and scores.size == 0
+  :fitted(direction) = scale else return scale == :stated(worst, best)
+  scores.has(worst) and scores.has(best) and every score in scores {
+    if direction is :higher_is_better { worst <= score <= best } else { best <= score <= worst }
+  }
+}
+
+// A scale's length, in arithmetic that has no limit.
+pub spec fn span(ends: Ends?) -> Int {
+  Ends { worst, best } = ends else return 1
+  max(max(best - worst, worst - best), 1)
+}
+
+// The fraction is exactly (score - worst) / (best - worst), or 1 if the score is beyond best or the
+// ends are equal.
+pub spec fn is_mark(numerator: Int, denominator: Int, ends: Ends?, score: Int) -> Bool {
+  Ends { worst, best } = ends else return false
+  denominator > 0
+    and if worst == best or worst < best < score or score < best < worst {
+      numerator == denominator
+    } else {
+      numerator * (best - worst) == (score - worst) * denominator
+    }
+}
+
+pub spec fn is_fraction(mark: Mark, numerator: Int, denominator: Int) -> Bool {
+  opaque
+  mark.denominator > 0 and mark.numerator * denominator == numerator * mark.denominator
 }
