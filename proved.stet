@@ -1,11 +1,12 @@
 // The package's main promises, stated as a caller would, in plain arithmetic on the caller's own
 // items. This file is only here for its proofs.
-import ./rankdial { Crossing, Entry, Tie, Weight }
-import ./src/entry { leads_between, steeper_keeps_lead, tie_only_once }
+import ./rankdial { Crossing, Ends, Entry, Ranking, Scale, Tie, Weight }
+import ./src/entry { entry_of, has_item, leads_between, steeper_keeps_lead, tie_only_once }
+import ./src/scale { is_mark, misses, span }
 import ./src/ties
 import ./src/top
 
-part src/lemmas/proved
+part proved_scales, src/lemmas/proved, src/lemmas/proved_scales
 
 pub data Item { first: Int, second: Int }
 

@@ -193,6 +193,7 @@ pub fn Ranking.top_ranges(self, count: Size) -> List<List<Range>> {
   }
 
   claim every ranges in result { top.are_apart(ranges) }
+  claim every item, ranges in result { has_item(@ranked(), item) or ranges.size == 0 }
 
   stays = top.find_stays(@timeline, count)
   var ranges = List.filled(@timeline.first_order.size + @marking.ruled_out.size, List<Range>())
@@ -226,6 +227,7 @@ pub fn Ranking.leaders(self) -> List<Stay> {
   }
 
   claim top.are_tidy(result)
+  claim every stay in result { has_item(@ranked(), stay.item) }
 
   top.find_stays(@timeline, 1)
 }
@@ -242,11 +244,12 @@ pub spec fn Ranking.is_among_top(self, item: Size, count: Size, weight: Weight) 
 pub spec fn Ranking.entries(self) -> [Entry] { @scored }
 
 // What's blended. Without scales, it's the entries. With them, it's those of the remaining items,
-// with whole numbers in proportion to their marks.
+// with their marks times `denominator()` for scores.
 pub spec fn Ranking.ranked(self) -> [Entry] { @timeline.input }
+pub spec fn Ranking.denominator(self) -> Int { @marking.denominator }
 
 // Just the items that miss a stated worst are ruled out, and what's blended is the exact marks of
-// the rest, all times one positive number.
+// the rest.
 pub spec fn Ranking.is_on_scales(self, first: Scale, second: Scale) -> Bool {
   @marking.is_of(@entries(), first, second) and @ranked() == @marking.entries
 }

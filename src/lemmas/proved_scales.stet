@@ -1,0 +1,75 @@
+part of proved
+
+// What's ranked is the remaining items' marks, over some one denominator.
+spec fn ranks_marks_of(ranking: Ranking, request: Request) -> Bool {
+  ranking.entries().size == request.items.size
+    and (every item: Size { has_item(ranking.ranked(), item) == request.keeps(item) })
+    and every entry in ranking.ranked() {
+      entry.index < request.items.size
+        and has_marks_of(entry, request.items[entry.index], ranking.ends(), ranking.denominator())
+    }
+}
+
+spec fn has_marks_of(entry: Entry, item: Item, ends: (Ends?, Ends?), denominator: Int) -> Bool {
+  is_mark(entry.first, denominator, ends.0, item.first)
+    and is_mark(entry.second, denominator, ends.1, item.second)
+}
+
+proof fn scales_give_marks(ranking: Ranking, request: Request) {
+  require are_scores_of(ranking.entries(), request.items),
+    ranking.is_on_scales(request.first, request.second)
+  claim ranks_marks_of(ranking, request)
+}
+
+proof fn mark_is_gain_over_span(numerator: Int, denominator: Int, ends: Ends?, score: Int) {
+  claim is_mark(numerator, denominator, ends, score)
+    == (ends is not none
+      and denominator > 0
+      and numerator * span(ends) == gain(ends, score) * denominator)
+}
+
+proof fn blend_is_in_proportion(
+  entry: Entry,
+  item: Item,
+  ends: (Ends?, Ends?),
+  denominator: Int,
+  weight: Weight,
+) {
+  require has_marks_of(entry, item, ends, denominator)
+  claim entry.blend(weight) * (span(ends.0) * span(ends.1))
+    == marked_blend(item, ends, weight) * denominator
+
+  mark_is_gain_over_span(entry.first, denominator, ends.0, item.first)
+  mark_is_gain_over_span(entry.second, denominator, ends.1, item.second)
+}
+
+proof fn proportion_keeps_order(a: Int, b: Int, factor: Int, x: Int, y: Int, other_factor: Int) {
+  require factor > 0,
+    other_factor > 0,
+    a * factor == x * other_factor,
+    b * factor == y * other_factor
+  claim (a > b) == (x > y)
+}
+
+proof fn marks_blend_alike(ranking: Ranking, request: Request, weight: Weight) {
+  require ranks_marks_of(ranking, request)
+
+  spec (items, ends) = (request.items, ranking.ends())
+  claim every a in ranking.ranked() {
+    every b in ranking.ranked() {
+      (a.blend(weight) > b.blend(weight))
+        == (marked_blend(items[a.index], ends, weight) > marked_blend(items[b.index], ends, weight))
+    }
+  } by {
+    blend_is_in_proportion(a, items[a.index], ends, ranking.denominator(), weight)
+    blend_is_in_proportion(b, items[b.index], ends, ranking.denominator(), weight)
+    proportion_keeps_order(
+      a.blend(weight),
+      b.blend(weight),
+      span(ends.0) * span(ends.1),
+      marked_blend(items[a.index], ends, weight),
+      marked_blend(items[b.index], ends, weight),
+      ranking.denominator(),
+    )
+  }
+}
