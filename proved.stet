@@ -208,8 +208,6 @@ pub fn is_reported_as_leader(
   ranking = rankdial.rank(items, each => each.first, each => each.second, from, to)
   proof places_agree(items, ranking.entries(), item, weight, items.size)
   proof first_place_is_not_dominated(items, item, weight)
-  prove ranking.is_among_top(item, 1, weight)
-    == (from.at_most(weight) and weight.at_most(to) and sorted_place(items, item, weight) == 0)
   leaders = ranking.leaders()
   prove top.has_stay_at(leaders, item, weight) == ranking.is_among_top(item, 1, weight)
   leaders.any(stay => stay.item == item and stay.range.has(weight))

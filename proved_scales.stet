@@ -114,8 +114,6 @@ pub proof fn units_change_no_mark(ends: Ends, converted: Ends, unit: Int, zero: 
 
   if ends.worst != ends.best {
     stretch = max(unit, -unit)
-    prove (converted.worst < converted.best) == ((ends.worst < ends.best) == (unit > 0))
-    prove converted.worst != converted.best
     prove span(converted) == span(ends) * stretch
     prove gain(converted, score * unit + zero) == gain(ends, score) * stretch
   }

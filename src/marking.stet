@@ -116,11 +116,7 @@ fn screen(scored: [Entry], first: Scale, second: Scale) -> (List<Entry>, List<Ru
   claim result.0.all_distinct(entry => entry.index)
 
   var remaining = List<Entry>(), ruled_out = List<RuledOut>()
-  for at, entry in scored {
-    invariant every kept in remaining { kept.index < at }
-    invariant remaining == remaining_of(scored[..at], first, second)
-    invariant ruled_out == ruled_out_of(scored[..at], first, second)
-
+  for entry in scored {
     (by_first, by_second) = (rules_out(first, entry.first), rules_out(second, entry.second))
     if by_first or by_second {
       ruled_out.push(RuledOut { item: entry.index, by_first, by_second })

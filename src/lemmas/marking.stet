@@ -17,7 +17,6 @@ proof fn no_multiple_is_less(a: Int, b: Int, n: Int) {
   claim a / a.gcd(b) * b <= n
 
   divisor = shared_divisor(a, b, n / a, n / b)
-  prove a.gcd(b) % divisor == 0
   prove divisor <= a.gcd(b)
   prove a / a.gcd(b) <= n / b
 }

@@ -33,7 +33,6 @@ proof fn turn_swaps_a_pair(entries: [Entry], order: [Entry], turn: Turn) {
   claim pairs_to_swap(entries, turned(order, turn)) < pairs_to_swap(entries, order)
 
   next = turned(order, turn)
-  turning_a_tie_keeps_rank(order, turn)
   (leader, chaser) = (order[turn.start], order[turn.end - 1])
 
   // This is the pair that no longer counts.

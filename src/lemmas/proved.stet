@@ -8,11 +8,6 @@ spec fn are_scores_of(entries: [Entry], items: [Item]) -> Bool {
   }
 }
 
-proof fn blends_agree(items: [Item], entries: [Entry], weight: Weight) {
-  require are_scores_of(entries, items)
-  claim every index in 0..items.size { blend(items[index], weight) == entries[index].blend(weight) }
-}
-
 proof fn exact_tie_is_as_sorted(tie: Tie, items: [Item], entries: [Entry], at: Weight) {
   require are_scores_of(entries, items), tie.is_exact(entries, at)
   claim is_as_sorted(tie, items, at)
@@ -89,9 +84,6 @@ proof fn every_tie_is_found(
       }
     }
   } by {
-    blends_agree(items, entries, weight)
-    tie_only_once(entries[a], entries[b], weight, weight)
-    prove ties.meet(crossings, a, b)
     if crossings.first_where(crossing => crossing.ties.any(tie => has_pair(tie, a, b)))
         is some(found) {
       if found.ties.first_where(tie => has_pair(tie, a, b)) is some(tie) {
@@ -134,8 +126,6 @@ proof fn pairs_tie_once(
     tie_only_once(entries[a], entries[b], one.weight, other.weight)
     if i != j { weights_rise(crossings, from, to, min(i, j), max(i, j)) }
     prove i == j
-    prove ties.count_above(entries, entries[this.before[0]], one.weight)
-      == ties.count_above(entries, entries[that.before[0]], one.weight)
   }
 }
 

@@ -39,16 +39,9 @@ proof fn blend_is_in_proportion(
   claim entry.blend(weight) * (span(ends.0) * span(ends.1))
     == marked_blend(item, ends, weight) * denominator
 
+  // Each score is in proportion to its mark, so their blend is too.
   mark_is_gain_over_span(entry.first, denominator, ends.0, item.first)
   mark_is_gain_over_span(entry.second, denominator, ends.1, item.second)
-}
-
-proof fn proportion_keeps_order(a: Int, b: Int, factor: Int, x: Int, y: Int, other_factor: Int) {
-  require factor > 0,
-    other_factor > 0,
-    a * factor == x * other_factor,
-    b * factor == y * other_factor
-  claim (a > b) == (x > y)
 }
 
 proof fn marks_blend_alike(ranking: Ranking, request: Request, weight: Weight) {
@@ -63,13 +56,5 @@ proof fn marks_blend_alike(ranking: Ranking, request: Request, weight: Weight) {
   } by {
     blend_is_in_proportion(a, items[a.index], ends, ranking.denominator(), weight)
     blend_is_in_proportion(b, items[b.index], ends, ranking.denominator(), weight)
-    proportion_keeps_order(
-      a.blend(weight),
-      b.blend(weight),
-      span(ends.0) * span(ends.1),
-      marked_blend(items[a.index], ends, weight),
-      marked_blend(items[b.index], ends, weight),
-      ranking.denominator(),
-    )
   }
 }
