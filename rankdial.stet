@@ -251,7 +251,10 @@ pub spec fn Ranking.denominator(self) -> Int { @marking.denominator }
 // Just the items that miss a stated worst are ruled out, and what's blended is the exact marks of
 // the rest.
 pub spec fn Ranking.is_on_scales(self, first: Scale, second: Scale) -> Bool {
-  @marking.is_of(@entries(), first, second) and @ranked() == @marking.entries
+  @marking.is_of(@entries(), first, second)
+    and @ranked() == @marking.entries
+    and @ends() == @marking.ends
+    and @ruled_out() == @marking.ruled_out
 }
 
 // The order names every entry, and each ranks above all that follow it. Only one order does that.
