@@ -1,10 +1,11 @@
 # Notes
 
 ## Open questions
-There are none.
+1. Should a withdrawal move a fitted scale's ends? It does, since a withdrawn item counts as ruled out (rules 15 and 19). So withdrawing an item that alone holds an end changes the others' marks, and can reorder them. None of the ticket's cases withdraws such an item.
+2. May a withdrawal be refused because the new ends are over the limit? It is, by rule 7, though the ticket only refuses an unknown index. It takes a fitted scale, and a length above 3 billion. One order of withdrawals can then be refused partway where another isn't, and two items that could go together may each be refused alone. A call that withdraws several items at once would mend those two cases.
 
 ## Rules that always hold
-With scales, rules 1 to 6 are about the items that aren't ruled out, with their exact marks in place of their scores.
+Rules 1 to 6 are about the items that aren't ruled out. With scales, their exact marks take the place of their scores.
 
 1. The order that I'm given for a weight is the one that I'd get by sorting my items at that weight.
 2. I'm told of every crossing in my range, at its exact weight, and of none that doesn't happen.
@@ -21,13 +22,17 @@ With scales, rules 1 to 6 are about the items that aren't ruled out, with their 
 13. A tie at an end of my range is a crossing. The orders before and after it are those that the blend would give if the dial could turn further.
 14. A mark is exactly (score - worst) / (best - worst). It's 1 for a score beyond best, and on a fitted scale whose ends are equal.
 15. A fitted scale's ends are the worst and best scores of the items that aren't ruled out. With no such items, it has no ends.
-16. An item is ruled out just if it's worse than a stated worst. It's then in no order, tie or range, at any weight, and I'm told which scores ruled it out.
-17. Every answer names an item by its index in my whole list.
+16. An item is ruled out just if it's worse than a stated worst, or I've withdrawn it. It's then in no order, tie or range, at any weight, and has no marks. It's listed once, in input order, with all of its reasons.
+17. Every answer names an item by its index in my whole list, whatever I've withdrawn.
 18. Changing a score's unit or its zero, along with any stated ends, changes no mark, order, crossing or range, within the limit.
 19. Adding an item that's ruled out changes nothing about the others but their indexes.
+20. The ranking that I end with doesn't depend on the order in which I withdrew the items, and withdrawing one a second time changes nothing.
+21. A withdrawal gives me a new ranking over the same range, and calls no score function. The ranking that I started from keeps its answers.
 
 ## Other rules
 - A range of a single weight is allowed, and so is a list with no items.
 - Nobody is among the top 0, and every remaining item is among the top n if no more than n remain.
 - With scales, a backward range is refused first, then a stated scale with equal ends (the first score's before the second's), and then scales that are over the limit.
 - Scales that are over the limit are refused even if no item remains.
+- An item that a score has ruled out may be withdrawn too, and so may the last remaining item.
+- Withdrawing an index that isn't in my list, even a negative one, is refused with that index and the number of items in the whole list.
