@@ -1,4 +1,5 @@
-// Rules out the items that miss a stated worst, and turns the others' scores into marks.
+// Rules out the items that miss a stated worst or are withdrawn, and turns the others' scores into
+// marks.
 import ./entry { Entry, is_numbered }
 import ./scale {
   Ends, Mark, Scale, are_ends, find_ends, has_equal_ends, in_lowest_terms, is_fraction, is_mark,
@@ -14,13 +15,18 @@ pub type Marking {
   pub readonly denominator: Int,
   pub readonly entries: List<Entry>,
   pub readonly ruled_out: List<RuledOut>,
+
+  // A withdrawal can move a fitted end, so the scales and the remaining items' own scores are kept.
+  pub readonly scales: (Scale, Scale)?,
+  remaining: List<Entry>,
 } where denominator > 0
   claim is_numbered(@entries) and every entry in @entries { entry.first >= 0 and entry.second >= 0 }
 
 pub data Marks { item: Size, first: Mark, second: Mark }
 
-// An item, and which of its scores are worse than a stated worst. At least one is.
-pub data RuledOut { item: Size, by_first: Bool, by_second: Bool }
+// An item, which of its scores are worse than a stated worst, and whether it was withdrawn. At
+// least one of the three is true.
+pub data RuledOut { item: Size, by_first: Bool, by_second: Bool, withdrawn: Bool = false }
 
 pub type Score = first | second
 
@@ -47,7 +53,14 @@ fn describe(ends: Ends?) -> Text {
 
 // What a ranking without scales has to show.
 pub fn Marking.empty() -> Marking {
-  Marking { ends: (none, none), denominator: 1, entries: [], ruled_out: [] }
+  Marking {
+    ends: (none, none),
+    denominator: 1,
+    entries: [],
+    ruled_out: [],
+    scales: none,
+    remaining: [],
+  }
 }
 
 pub fn Marking.new(scored: [Entry], first: Scale, second: Scale) -> Marking
@@ -68,6 +81,32 @@ pub fn Marking.new(scored: [Entry], first: Scale, second: Scale) -> Marking
 
   // This comes before fitting, so that an item that's ruled out can't move an end.
   (remaining, ruled_out) = screen(scored, first, second)
+  put_on_scales(remaining, ruled_out, first, second)
+}
+
+// Rules an item out as withdrawn, and marks the rest again. A shorter scale can share fewer factors
+// with the other, so the new ends may be over the limit.
+pub fn Marking.without(self, item: Size) -> Marking fails ScalesTooLong {
+  ruled_out = with_withdrawal(@ruled_out, item)
+  (first, second) = @scales else return Marking { ..Marking.empty(), ruled_out }
+  put_on_scales(@remaining.filter(entry => entry.index != item), ruled_out, first, second)
+}
+
+fn with_withdrawal(ruled_out: [RuledOut], item: Size) -> List<RuledOut> {
+  reasons = ruled_out.first_where(out => out.item == item)
+    else RuledOut { item, by_first: false, by_second: false }
+  ruled_out.filter(out => out.item < item)
+    + [RuledOut { ..reasons, withdrawn: true }]
+    + ruled_out.filter(out => out.item > item)
+}
+
+fn put_on_scales(
+  take remaining: List<Entry>,
+  take ruled_out: List<RuledOut>,
+  first: Scale,
+  second: Scale,
+) -> Marking fails ScalesTooLong {
+  scales = (first, second)
   ends = (
     find_ends(first, remaining.map(entry => entry.first)),
     find_ends(second, remaining.map(entry => entry.second)),
@@ -78,7 +117,7 @@ pub fn Marking.new(scored: [Entry], first: Scale, second: Scale) -> Marking
 
   // A scale only lacks ends if no item remains.
   (some(first_ends), some(second_ends)) = ends
-    else return Marking { ends, denominator, entries: [], ruled_out }
+    else return Marking { ends, denominator, entries: [], ruled_out, scales, remaining }
 
   entries = remaining.map(entry => Entry {
     index: entry.index,
@@ -86,7 +125,7 @@ pub fn Marking.new(scored: [Entry], first: Scale, second: Scale) -> Marking
     second: numerator(second_ends, entry.second, denominator),
   })
 
-  Marking { ends, denominator, entries, ruled_out }
+  Marking { ends, denominator, entries, ruled_out, scales, remaining }
 }
 
 pub fn Marking.marks(self) -> List<Marks> {

@@ -19,6 +19,16 @@ test "an item that one score rules out doesn't move the other's ends" {
   expect marking.entries.map(entry => entry.index) == [1, 2]
 }
 
+test "a withdrawal fits the scales again, and lists the item in input order" {
+  items = scored([(99, 0), (9, 2), (5, 1), (2, 2), (99, 0)])
+  marking = Marking(items, :fitted(:lower_is_better), :stated(1, 2)).without(1)
+  expect marking.ruled_out.map(out => (out.item, out.withdrawn))
+    == [(0, false), (1, true), (4, false)]
+  expect marking.ends.0 == Ends { worst: 5, best: 2 } and marking.denominator == 3
+  expect marking.entries
+    == [Entry { index: 2, first: 0, second: 0 }, Entry { index: 3, first: 3, second: 3 }]
+}
+
 test "a least common multiple is the first number that both lengths divide" {
   (a, b) = (each(1..=12), each(1..=12))
   multiples = List.filled_by(b, times => a * (times + 1))
