@@ -55,6 +55,14 @@ OutsideRange is Shown {
   }
 }
 
+pub data UnknownItem { index: Int, item_count: Size }
+
+UnknownItem is Shown {
+  fn text(self) -> Text {
+    "there's no item {@index} in a list of {@item_count.with_noun("item", "items")}"
+  }
+}
+
 // Ranks items at every weight from `from` to `to`, including both. Each score function is called
 // once for each item.
 pub fn rank<Item>(
@@ -140,6 +148,25 @@ fn score<Item>(items: [Item], first: fn(Item) -> Int, second: fn(Item) -> Int) -
   entries
 }
 
+// Returns a new ranking over the same range, with this item ruled out. Every item keeps its index.
+// Fitted scales are fitted to the items that remain, which can reorder them.
+pub fn Ranking.withdraw(self, item: Int) -> Ranking fails UnknownItem | ScalesTooLong {
+  item_count = @item_count()
+  if item < 0 or item >= item_count { fail UnknownItem { index: item, item_count } }
+
+  marked = @marking.without(item)
+  timeline = if marked.scales is none {
+    @timeline.without(item)
+  } else {
+    Timeline(marked.entries, @timeline.from, @timeline.to)
+  }
+
+  Ranking { scored: @scored, timeline, marking: marked }
+}
+
+// The number of items in the whole list.
+fn Ranking.item_count(self) -> Size { @timeline.first_order.size + @marking.ruled_out.size }
+
 // Returns the ends of the first scale and of the second. A fitted scale has none if no item
 // remains, and neither does a ranking without scales.
 pub fn Ranking.ends(self) -> (Ends?, Ends?) { @marking.ends }
@@ -147,7 +174,7 @@ pub fn Ranking.ends(self) -> (Ends?, Ends?) { @marking.ends }
 // Returns the marks of each remaining item, in input order. A ranking without scales has none.
 pub fn Ranking.marks(self) -> List<Marks> { @marking.marks() }
 
-// Returns the items that are worse than a stated worst, in input order.
+// Returns the items that are worse than a stated worst or were withdrawn, in input order.
 pub fn Ranking.ruled_out(self) -> List<RuledOut> { @marking.ruled_out }
 
 // Returns the lowest and the highest weight that the ranking covers.
@@ -196,7 +223,7 @@ pub fn Ranking.top_ranges(self, count: Size) -> List<List<Range>> {
   claim every item, ranges in result { has_item(@ranked(), item) or ranges.size == 0 }
 
   stays = top.find_stays(@timeline, count)
-  var ranges = List.filled(@timeline.first_order.size + @marking.ruled_out.size, List<Range>())
+  var ranges = List.filled(@item_count(), List<Range>())
   for at, stay in stays {
     invariant ranges.size == @entries().size
     invariant every item in 0..ranges.size {

@@ -58,6 +58,11 @@ pub fn Timeline.new(take entries: List<Entry>, from: Weight, to: Weight) -> Time
   Timeline { from, to, first_order: entries, turns, snapshots, input: proof_only(input) }
 }
 
+// Sweeps the same range again, with one item left out.
+pub fn Timeline.without(self, item: Size) -> Timeline {
+  Timeline(@first_order.filter(entry => entry.index != item), @from, @to)
+}
+
 fn take_snapshots(first_order: [Entry], turns: [Turn]) -> List<Snapshot> {
   proved require every turn in turns { turn.end <= first_order.size }
   claim every snapshot in result { snapshot.is_of(first_order, turns) }

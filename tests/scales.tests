@@ -1,31 +1,31 @@
 import rankdial { Ends, Mark, Marks, Ranking, RuledOut, Scale, Weight }
 
-const lower: Scale = :fitted(:lower_is_better)
-const higher: Scale = :fitted(:higher_is_better)
+pub const lower: Scale = :fitted(:lower_is_better)
+pub const higher: Scale = :fitted(:higher_is_better)
 
 // Each item is a price and a quality.
-const offers: List<(Int, Int)> = [(1000000, 40), (1100000, 70), (1500000, 90), (1250000, 65)]
+pub const offers: List<(Int, Int)> = [(1000000, 40), (1100000, 70), (1500000, 90), (1250000, 65)]
 
-fn ranked(items: [(Int, Int)], price: Scale, quality: Scale) -> Ranking {
+pub fn ranked(items: [(Int, Int)], price: Scale, quality: Scale) -> Ranking {
   rankdial.rank_on_scales(items, item => item.0, price, item => item.1, quality)
 }
 
-fn marks(ranking: Ranking) -> List<Text> {
+pub fn marks(ranking: Ranking) -> List<Text> {
   ranking.marks().map(each => "{each.item}: {each.first} {each.second}")
 }
 
-fn crossings(ranking: Ranking) -> List<Text> {
+pub fn crossings(ranking: Ranking) -> List<Text> {
   ranking.crossings().map(crossing => {
     ties = crossing.ties.map(tie => "place {tie.place}, {tie.before} to {tie.after}")
     "{crossing.weight}: {ties.join("; ")}"
   })
 }
 
-fn leaders(ranking: Ranking) -> List<Text> {
+pub fn leaders(ranking: Ranking) -> List<Text> {
   ranking.leaders().map(stay => "{stay.item} {stay.range}")
 }
 
-fn top(ranking: Ranking, count: Size) -> List<Text> {
+pub fn top(ranking: Ranking, count: Size) -> List<Text> {
   ranking.top_ranges(count).map(ranges => ranges.map(range => "{range}").join(" "))
 }
 

@@ -1,0 +1,121 @@
+import rankdial { Ends, OutsideRange, Ranking, RuledOut, ScalesTooLong, UnknownItem, Weight }
+import ./scales { crossings, higher, leaders, lower, marks, offers, ranked, top }
+
+fn on_stated_scales() -> Ranking {
+  ranked(offers, :stated(worst: 1500000, best: 1000000), :stated(worst: 40, best: 90))
+}
+
+fn only_withdrawn(item: Size) -> RuledOut {
+  RuledOut { item, by_first: false, by_second: false, withdrawn: true }
+}
+
+test "a withdrawn offer is ruled out, and the first ranking keeps its answers" {
+  original = on_stated_scales()
+  ranking = original.withdraw(1)
+  expect ranking.ruled_out() == [only_withdrawn(1)]
+  expect marks(ranking) == ["0: 1 0", "2: 0 1", "3: 1/2 1/2"]
+  expect crossings(ranking) == ["1/2: place 0, [0, 3, 2] to [2, 3, 0]"]
+  expect ranking.order_at(Weight(1, 2)) == [0, 2, 3]
+  expect leaders(ranking) == ["0 [0, 1/2]", "2 (1/2, 1]"]
+  expect leaders(original) == ["0 [0, 1/4]", "1 (1/4, 2/3]", "2 (2/3, 1]"]
+  expect original.ruled_out().is_empty()
+}
+
+test "a withdrawn offer leaves its tie, and has no ranges" {
+  ranking = ranked(offers, lower, higher).withdraw(3)
+  expect crossings(ranking) == [
+    "1/4: place 0, [0, 1] to [1, 0]",
+    "1/2: place 1, [0, 2] to [2, 0]",
+    "2/3: place 0, [1, 2] to [2, 1]",
+  ]
+
+  expect top(ranking, 3) == ["[0, 1]", "[0, 1]", "[0, 1]", ""]
+}
+
+test "a withdrawal without scales keeps the range, and scores nothing again" {
+  items = [(10, 0), (9, 9), (0, 10), (10, 0)]
+  var first_calls = 0, second_calls = 0
+  original = rankdial.rank(
+    items,
+    item => {
+      first_calls += 1
+      item.0
+    },
+    item => {
+      second_calls += 1
+      item.1
+    },
+    Weight(1, 4),
+    Weight(3, 4),
+  )
+  ranking = original.withdraw(1)
+  expect ranking.ruled_out() == [only_withdrawn(1)]
+  expect ranking.ends() is (none, none) and ranking.marks().is_empty()
+  expect crossings(ranking) == ["1/2: place 0, [0, 3, 2] to [2, 0, 3]"]
+  expect top(ranking, 2) == ["[1/4, 3/4]", "", "[1/2, 3/4]", "[1/4, 1/2)"]
+  expect ranking.order_at(Weight.zero()) fails OutsideRange { .. }
+  expect first_calls == 4 and second_calls == 4
+}
+
+test "an item that a score ruled out can be withdrawn, and is listed once with every reason" {
+  items = [(100, 85), (100, 95), (50, 40), (201, 99), (300, 10)]
+  original = ranked(items, :stated(worst: 200, best: 0), :stated(worst: 40, best: 80))
+  ranking = original.withdraw(3).withdraw(0)
+  expect ranking.ruled_out() == [
+    only_withdrawn(0),
+    RuledOut { item: 3, by_first: true, by_second: false, withdrawn: true },
+    RuledOut { item: 4, by_first: true, by_second: true, withdrawn: false },
+  ]
+
+  expect leaders(ranking) == ["2 [0, 1/5)", "1 [1/5, 1]"]
+}
+
+test "the order of withdrawals doesn't matter, and neither does a repeat" {
+  original = on_stated_scales()
+  for ranking in [original.withdraw(0).withdraw(2), original.withdraw(2).withdraw(0).withdraw(2)] {
+    expect ranking.ruled_out() == [only_withdrawn(0), only_withdrawn(2)]
+    expect marks(ranking) == ["1: 4/5 3/5", "3: 1/2 1/2"] and ranking.crossings().is_empty()
+    expect leaders(ranking) == ["1 [0, 1]"] and top(ranking, 2) == ["", "[0, 1]", "", "[0, 1]"]
+    for step in 0..=12 { expect ranking.order_at(Weight(step, 12)) == [1, 3] }
+  }
+}
+
+test "the last remaining item can be withdrawn" {
+  ranking = on_stated_scales().withdraw(0).withdraw(2).withdraw(1).withdraw(3)
+  expect ranking.order_at(Weight(each(0..=2), 2)).is_empty()
+  expect ranking.crossings().is_empty() and ranking.leaders().is_empty()
+  expect top(ranking, each(0, 1, 4)) == ["", "", "", ""]
+}
+
+test "an index that isn't in the list is named, with the size of the whole list" {
+  ranking = on_stated_scales().withdraw(1)
+  expect ranking.withdraw(4) fails UnknownItem { index: 4, item_count: 4 }
+  expect ranking.withdraw(-1) fails UnknownItem { index: -1, item_count: 4 }
+  expect ranking.withdraw(3).ruled_out() == [only_withdrawn(1), only_withdrawn(3)]
+  expect ranked([], lower, higher).withdraw(0) fails UnknownItem { index: 0, item_count: 0 }
+  expect "{UnknownItem { index: 4, item_count: 4 }}" == "there's no item 4 in a list of 4 items"
+}
+
+test "withdrawing the item at a fitted end moves that end, and can reorder the others" {
+  original = ranked(offers, lower, higher)
+  ranking = original.withdraw(0)
+  expect ranking.ends().0 == Ends { worst: 1500000, best: 1100000 }
+  expect ranking.ends().1 == Ends { worst: 65, best: 90 }
+  expect marks(ranking) == ["1: 1 1/5", "2: 0 1", "3: 5/8 0"]
+  expect original.order_at(Weight(3, 5)) == [1, 2, 3, 0]
+  expect ranking.order_at(Weight(3, 5)) == [2, 1, 3]
+  expect ranking.withdraw(1).withdraw(2).withdraw(3).ends() is (none, none)
+}
+
+test "a withdrawal is refused if the new ends are over the limit" {
+  long = 1 << 32
+  original = ranked([(0, 0), (long, long - 1), (long, long)], higher, higher)
+  expect original.withdraw(1).withdraw(2).order_at(Weight.one()) == [0]
+  _ = original.withdraw(2) catch ScalesTooLong(refusal) {
+    expect refusal.first == Ends { worst: 0, best: long }
+    expect refusal.second == Ends { worst: 0, best: long - 1 }
+    return
+  }
+
+  panic("expected a refusal")
+}
