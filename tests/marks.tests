@@ -22,11 +22,12 @@ data Request {
   second: Scale,
   from: Fraction = model.zero,
   to: Fraction = model.one,
+  withdrawn: List<Size> = [],
 }
 
 fn Request.real_ranking(self) -> Ranking {
   (from, to) = (@from.weight(), @to.weight())
-  rankdial.rank_on_scales(
+  ranking = rankdial.rank_on_scales(
     @items,
     item => item.first,
     @first,
@@ -35,6 +36,12 @@ fn Request.real_ranking(self) -> Ranking {
     from,
     to,
   )
+  withdraw_each(ranking, @withdrawn)
+}
+
+fn withdraw_each(take ranking: Ranking, items: [Size]) -> Ranking {
+  for item in items { ranking = ranking.withdraw(item) }
+  ranking
 }
 
 // (score - worst) / (best - worst), with a positive denominator.
@@ -99,6 +106,10 @@ fn renumbered(crossings: [Crossing], index_of: fn(Size) -> Size) -> List<Crossin
   })
 }
 
+fn has_reason(verdict: RuledOut) -> Bool {
+  verdict.by_first or verdict.by_second or verdict.withdrawn
+}
+
 fn check_against_model(request: Request) {
   for (score, scale) in [(Score.first, request.first), (Score.second, request.second)] {
     if scale is :stated(worst, best) and worst == best {
@@ -115,10 +126,10 @@ fn check_against_model(request: Request) {
     item,
     by_first: misses(request.first, request.items[item].first),
     by_second: misses(request.second, request.items[item].second),
+    withdrawn: request.withdrawn.has(item),
   })
 
-  remaining =
-    verdicts.filter(each => not each.by_first and not each.by_second).map(each => each.item)
+  remaining = verdicts.filter(each => not has_reason(each)).map(each => each.item)
   first = model_ends(request.first, remaining.map(item => request.items[item].first))
   second = model_ends(request.second, remaining.map(item => request.items[item].second))
   (a, b) = (model_length(first), model_length(second))
@@ -129,7 +140,7 @@ fn check_against_model(request: Request) {
   }
 
   expect ranking.ends() == (first, second)
-  expect ranking.ruled_out() == verdicts.filter(each => each.by_first or each.by_second)
+  expect ranking.ruled_out() == verdicts.filter(has_reason)
 
   marked = remaining.map(item => Marked {
     item,
@@ -139,27 +150,34 @@ fn check_against_model(request: Request) {
 
   expect ranking.marks().map(each => (each.item, each.first, each.second))
     == marked.map(each => (each.item, reduced(each.first), reduced(each.second)))
-  check_answers(ranking, request, marked, multiple else panic("expected a refusal"))
+  denominator = multiple else panic("expected a refusal")
+  check_answers(ranking, request.items.size, request.from, request.to, marked, denominator)
 }
 
-fn check_answers(ranking: Ranking, request: Request, marked: [Marked], multiple: Int) {
+fn check_answers(
+  ranking: Ranking,
+  item_count: Size,
+  from: Fraction,
+  to: Fraction,
+  marked: [Marked],
+  multiple: Int,
+) {
   // The model of crossings takes whole numbers.
   whole = marked.map(each => Scores {
     first: Int(each.first.numerator * multiple / each.first.denominator),
     second: Int(each.second.numerator * multiple / each.second.denominator),
   })
 
-  expect ranking.crossings()
-    == renumbered(model.crossings(whole, request.from, request.to), at => marked[at].item)
+  expect ranking.crossings() == renumbered(model.crossings(whole, from, to), at => marked[at].item)
 
   leaders = ranking.leaders()
-  tops = List.filled_by(request.items.size + 2, count => ranking.top_ranges(count))
+  tops = List.filled_by(item_count + 2, count => ranking.top_ranges(count))
   for top in tops {
-    expect top.size == request.items.size
+    expect top.size == item_count
     expect ranking.ruled_out().all(each => top[each.item].is_empty())
   }
 
-  for at in model.telling_weights(whole, request.from, request.to) {
+  for at in model.telling_weights(whole, from, to) {
     (weight, order) = (at.weight(), direct_sort(marked, at))
     expect ranking.order_at(weight) == order
     expect leaders.filter(stay => stay.range.has(weight)).map(stay => stay.item)
@@ -283,4 +301,82 @@ test "adding an item that's ruled out changes nothing about the others but their
   other = longer.real_ranking()
   expect other.ends() == ranking.ends()
   check_alike(ranking, other, item => if item < at { item } else { item + 1 })
+}
+
+// A few indexes into a list of this size, in any order, and often with repeats.
+fn indexes(picks: [u8], size: Size) -> List<Size> {
+  if size == 0 { [] } else { picks.first_items(5).map(pick => Size(Int(pick) % size)) }
+}
+
+// Checks the ranking after each withdrawal, up to and including the first refusal.
+fn check_withdrawals(take request: Request, items: [Size]) {
+  for item in items {
+    _ = request.real_ranking() catch _ { return }
+    request.withdrawn.push(item)
+    check_against_model(request)
+  }
+}
+
+test "withdrawals on scales match the model" (
+  pairs: [(SmallScore, SmallScore)],
+  first: SmallScale,
+  second: SmallScale,
+  a: Twelfths,
+  b: Twelfths,
+  picks: [u8],
+) {
+  (items, (from, to)) = (model.few_scores(pairs), model.range_of(a, b))
+  request = Request { items, first: first.scale(), second: second.scale(), from, to }
+  check_withdrawals(request, indexes(picks, items.size))
+}
+
+test "withdrawals that move an end at the limit match the model" {
+  high = Int.max_value()
+  items = model.scores([(0, 0), (high, high), (high, high - 1), (49, high / 49), (1, 0)])
+  higher: Scale = :fitted(:higher_is_better)
+  request = Request { items, first: each(higher, :stated(0, high)), second: higher }
+  check_withdrawals(request, [each(0..5), each(0..5)])
+}
+
+test "withdrawals without scales match the model" (
+  pairs: [(SmallScore, SmallScore)],
+  a: Twelfths,
+  b: Twelfths,
+  picks: [u8],
+) {
+  (items, (from, to)) = (model.few_scores(pairs), model.range_of(a, b))
+  withdrawn = indexes(picks, items.size)
+  var ruled_out = List<RuledOut>(), remaining = List<Marked>()
+  for item, scores in items {
+    if withdrawn.has(item) {
+      ruled_out.push(RuledOut { item, by_first: false, by_second: false, withdrawn: true })
+    } else {
+      remaining.push(Marked {
+        item,
+        first: Fraction { numerator: scores.first, denominator: 1 },
+        second: Fraction { numerator: scores.second, denominator: 1 },
+      })
+    }
+  }
+
+  ranking = withdraw_each(model.real_ranking(items, from, to), withdrawn)
+  expect ranking.ruled_out() == ruled_out
+  check_answers(ranking, items.size, from, to, remaining, 1)
+}
+
+test "withdrawing the same items in another order, and then again, changes no answer" (
+  pairs: [(SmallScore, SmallScore)],
+  first: SmallScale,
+  second: SmallScale,
+  picks: [u8],
+) {
+  request = Request { items: model.few_scores(pairs), first: first.scale(), second: second.scale() }
+  withdrawn = indexes(picks, request.items.size)
+  on_scales = request.real_ranking() catch EqualEnds(_) { return }
+  for original in [on_scales, model.real_ranking(request.items)] {
+    ranking = withdraw_each(original, withdrawn)
+    other = withdraw_each(original, withdrawn.reversed() + withdrawn)
+    expect other.ends() == ranking.ends() and other.ruled_out() == ranking.ruled_out()
+    check_alike(ranking, other, item => item)
+  }
 }
