@@ -1,11 +1,17 @@
 // Times each call on large inputs of several shapes.
 import random
-import rankdial { Weight }
+import rankdial { Ranking, Weight }
 
 fn timed(label: Str, work: fn() -> Int) {
   start = Clock.monotonic()
   count = work()
   Console.print("  {label}: {count} in {(Clock.monotonic() - start).ms()} ms")
+}
+
+fn time_withdrawal(ranking: Ranking, item: Int) {
+  timed("ruled out after a withdrawal", () => {
+    ranking.withdraw(item).ruled_out().size catch e { panic("{e}") }
+  })
 }
 
 fn measure(title: Str, items: [(Int, Int)]) {
@@ -20,6 +26,7 @@ fn measure(title: Str, items: [(Int, Int)]) {
 
   timed("ranges in the top 10", () => ranking.top_ranges(10).sum(ranges => ranges.size))
   timed("crossings", () => ranking.crossings().size)
+  time_withdrawal(ranking, items.size - 1)
 }
 
 // The first score's scale is fitted, and the second's rules out half of the items.
@@ -35,6 +42,7 @@ fn measure_scales(items: [(Int, Int)]) {
   Console.print("{items.size} on scales: ranked in {(Clock.monotonic() - start).ms()} ms")
   timed("marks", () => ranking.marks().size)
   timed("crossings", () => ranking.crossings().size)
+  time_withdrawal(ranking, items.size - 1)
 }
 
 fn main() {
