@@ -10,7 +10,7 @@ must not panic
 must terminate
 
 import ./src/entry { entry_of, has_item, position_of }
-import ./src/marking { Marking }
+import ./src/marking { Marking, remaining_of }
 import ./src/scale { has_equal_ends }
 import ./src/ties
 import ./src/timeline { Timeline }
@@ -37,9 +37,22 @@ pub type ScalesTooLong = marking.ScalesTooLong
 pub type Entry = entry.Entry
 
 // The order of some items at every weight in a range.
-pub type Ranking { timeline: Timeline, marking: Marking, scored: ProofOnly<List<Entry>> }
+pub type Ranking {
+  timeline: Timeline,
+  marking: Marking,
+  scored: ProofOnly<List<Entry>>,
+  withdrawals: ProofOnly<List<Int>> = proof_only([]),
+}
   claim @timeline.input.size + @marking.ruled_out.size == @scored.size
   claim every entry in @timeline.input { entry.index < @scored.size }
+  claim every index, entry in @scored { entry.index == index }
+  claim @marking.is_of(@scored, @marking.scales, @withdrawals)
+  claim @timeline.input
+    == if @marking.scales is none {
+      remaining_of(@scored, none, @withdrawals)
+    } else {
+      @marking.entries
+    }
 
 pub data BackwardRange { from: Weight, to: Weight }
 
@@ -88,6 +101,7 @@ pub fn rank<Item>(
 
   // Every item is ranked by its own scores, and none is skipped.
   claim if succeeds { identical(result.ranked(), result.entries()) }
+  claim if succeeds { result.scales() is none and result.withdrawn().size == 0 }
 
   if to.is_below(from) { fail BackwardRange { from, to } }
 
@@ -123,6 +137,9 @@ pub fn rank_on_scales<Item>(
   }
 
   claim if succeeds { result.is_on_scales(first_scale, second_scale) }
+  claim if succeeds {
+    result.scales() == (first_scale, second_scale) and result.withdrawn().size == 0
+  }
 
   if to.is_below(from) { fail BackwardRange { from, to } }
 
@@ -151,9 +168,32 @@ fn score<Item>(items: [Item], first: fn(Item) -> Int, second: fn(Item) -> Int) -
 // Returns a new ranking over the same range, with this item ruled out. Every item keeps its index.
 // Fitted scales are fitted to the items that remain, which can reorder them.
 pub fn Ranking.withdraw(self, item: Int) -> Ranking fails UnknownItem | ScalesTooLong {
+  spec withdrawn = @withdrawn() + [item]
+
+  claim (fails UnknownItem) == not (0 <= item < @entries().size)
+  claim if fails UnknownItem(refusal) {
+    refusal.index == item and refusal.item_count == @entries().size
+  }
+
+  claim if fails ScalesTooLong(refusal) {
+    @scales() is some((first, second))
+      and refusal.is_for(remaining_of(@entries(), @scales(), withdrawn), first, second)
+  }
+
+  // The claims on Ranking say what follows from these.
+  claim if succeeds {
+    result.entries() == @entries() and result.scales() == @scales()
+  }
+
+  claim if succeeds {
+    identical(result.bounds(), @bounds()) and result.withdrawn() == withdrawn
+  }
+
   item_count = @item_count()
   if item < 0 or item >= item_count { fail UnknownItem { index: item, item_count } }
 
+  proof marking.withdrawal_moves_one_item(@scored, @scales(), @withdrawals, item)
+  proof marking.every_item_is_in_one_list(@scored, @scales(), withdrawn)
   marked = @marking.without(item)
   timeline = if marked.scales is none {
     @timeline.without(item)
@@ -161,7 +201,7 @@ pub fn Ranking.withdraw(self, item: Int) -> Ranking fails UnknownItem | ScalesTo
     Timeline(marked.entries, @timeline.from, @timeline.to)
   }
 
-  Ranking { scored: @scored, timeline, marking: marked }
+  Ranking { scored: @scored, withdrawals: proof_only(withdrawn), timeline, marking: marked }
 }
 
 // The number of items in the whole list.
@@ -270,15 +310,21 @@ pub spec fn Ranking.is_among_top(self, item: Size, count: Size, weight: Weight) 
 // The scores that the items were given, in input order.
 pub spec fn Ranking.entries(self) -> [Entry] { @scored }
 
-// What's blended. Without scales, it's the entries. With them, it's those of the remaining items,
-// with their marks times `denominator()` for scores.
+// The scales that were given, if any.
+pub spec fn Ranking.scales(self) -> (Scale, Scale)? { @marking.scales }
+
+// The items that have been withdrawn, in that order, with any repeats.
+pub spec fn Ranking.withdrawn(self) -> [Int] { @withdrawals }
+
+// What's blended, which is the entries of the remaining items. With scales, they have their marks
+// times `denominator()` for scores.
 pub spec fn Ranking.ranked(self) -> [Entry] { @timeline.input }
 pub spec fn Ranking.denominator(self) -> Int { @marking.denominator }
 
 // Just the items that miss a stated worst are ruled out, and what's blended is the exact marks of
 // the rest.
 pub spec fn Ranking.is_on_scales(self, first: Scale, second: Scale) -> Bool {
-  @marking.is_of(@entries(), first, second)
+  @marking.is_of(@entries(), (first, second), [])
     and @ranked() == @marking.entries
     and @ends() == @marking.ends
     and @ruled_out() == @marking.ruled_out

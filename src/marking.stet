@@ -21,6 +21,7 @@ pub type Marking {
   remaining: List<Entry>,
 } where denominator > 0
   claim is_numbered(@entries) and every entry in @entries { entry.first >= 0 and entry.second >= 0 }
+  claim if @scales is some((first, second)) { are_screened(@remaining, first, second) }
 
 pub data Marks { item: Size, first: Mark, second: Mark }
 
@@ -71,7 +72,7 @@ pub fn Marking.new(scored: [Entry], first: Scale, second: Scale) -> Marking
     every entry in result.entries { entry.index < scored.size }
   }
 
-  claim if succeeds { result.is_of(scored, first, second) }
+  claim if succeeds { result.is_of(scored, (first, second), []) }
   claim (fails EqualEnds) == (has_equal_ends(first) or has_equal_ends(second))
   claim if fails EqualEnds(refusal) { refusal.is_of(first, second) }
   claim if fails ScalesTooLong(refusal) { refusal.is_of(scored, first, second) }
@@ -87,12 +88,24 @@ pub fn Marking.new(scored: [Entry], first: Scale, second: Scale) -> Marking
 // Rules an item out as withdrawn, and marks the rest again. A shorter scale can share fewer factors
 // with the other, so the new ends may be over the limit.
 pub fn Marking.without(self, item: Size) -> Marking fails ScalesTooLong {
+  spec others = @remaining.filter(entry => entry.index != item)
+  claim if succeeds {
+    result.scales == @scales and result.ruled_out == listed_with(@ruled_out, item)
+  }
+
+  claim if succeeds { result.is_for(others, @scales) }
+  claim if fails ScalesTooLong(refusal) {
+    @scales is some((first, second)) and refusal.is_for(others, first, second)
+  }
+
   ruled_out = with_withdrawal(@ruled_out, item)
   (first, second) = @scales else return Marking { ..Marking.empty(), ruled_out }
   put_on_scales(@remaining.filter(entry => entry.index != item), ruled_out, first, second)
 }
 
 fn with_withdrawal(ruled_out: [RuledOut], item: Size) -> List<RuledOut> {
+  claim result == listed_with(ruled_out, item)
+
   reasons = ruled_out.first_where(out => out.item == item)
     else RuledOut { item, by_first: false, by_second: false }
   ruled_out.filter(out => out.item < item)
@@ -106,6 +119,13 @@ fn put_on_scales(
   first: Scale,
   second: Scale,
 ) -> Marking fails ScalesTooLong {
+  proved require are_screened(remaining, first, second)
+  claim if succeeds {
+    result.ruled_out == old ruled_out and result.is_for(old remaining, (first, second))
+  }
+
+  claim if fails ScalesTooLong(refusal) { refusal.is_for(old remaining, first, second) }
+
   scales = (first, second)
   ends = (
     find_ends(first, remaining.map(entry => entry.first)),
@@ -150,8 +170,8 @@ fn screen(scored: [Entry], first: Scale, second: Scale) -> (List<Entry>, List<Ru
   proved require every index, entry in scored { entry.index == index }
   proved require not has_equal_ends(first) and not has_equal_ends(second)
   claim result.0.size + result.1.size == scored.size
-  claim result.0 == remaining_of(scored, first, second)
-  claim result.1 == ruled_out_of(scored, first, second)
+  claim result.0 == remaining_of(scored, (first, second), [])
+  claim result.1 == ruled_out_of(scored, (first, second), [])
   claim result.0.all_distinct(entry => entry.index)
 
   var remaining = List<Entry>(), ruled_out = List<RuledOut>()
@@ -195,9 +215,21 @@ fn numerator(ends: Ends, score: Int, denominator: Int) -> Int {
 }
 
 // Just the right items are ruled out, the ends are those of the rest, and every mark is exact.
-pub spec fn Marking.is_of(self, scored: [Entry], first: Scale, second: Scale) -> Bool {
-  remaining = remaining_of(scored, first, second)
-  @ruled_out == ruled_out_of(scored, first, second)
+pub spec fn Marking.is_of(
+  self,
+  scored: [Entry],
+  scales: (Scale, Scale)?,
+  withdrawn: [Int],
+) -> Bool {
+  @ruled_out == ruled_out_of(scored, scales, withdrawn)
+    and @is_for(remaining_of(scored, scales, withdrawn), scales)
+}
+
+spec fn Marking.is_for(self, remaining: [Entry], scales: (Scale, Scale)?) -> Bool {
+  (first, second) =
+    scales else return @scales is none and @ends is (none, none) and @entries.size == 0
+  @scales == (first, second)
+    and @remaining == remaining
     and are_both_ends(@ends, remaining, first, second)
     and is_common_multiple(@denominator, span(@ends.0), span(@ends.1))
     and @entries.size == remaining.size
@@ -216,24 +248,36 @@ pub spec fn EqualEnds.is_of(self, first: Scale, second: Scale) -> Bool {
   }
 }
 
-// It names the right ends, and no Int is a multiple of both lengths.
+// It's the right refusal for these items, with none withdrawn.
 pub spec fn ScalesTooLong.is_of(self, scored: [Entry], first: Scale, second: Scale) -> Bool {
-  are_both_ends((@first, @second), remaining_of(scored, first, second), first, second)
+  @is_for(remaining_of(scored, (first, second), []), first, second)
+}
+
+// It names the right ends, and no Int is a multiple of both lengths.
+pub spec fn ScalesTooLong.is_for(self, remaining: [Entry], first: Scale, second: Scale) -> Bool {
+  are_both_ends((@first, @second), remaining, first, second)
     and every n: Int { not is_common_multiple(n, span(@first), span(@second)) }
 }
 
-pub spec fn remaining_of(scored: [Entry], first: Scale, second: Scale) -> [Entry] {
-  scored.filter(entry => not misses(first, entry.first) and not misses(second, entry.second))
+pub spec fn remaining_of(scored: [Entry], scales: (Scale, Scale)?, withdrawn: [Int]) -> [Entry] {
+  scored.filter(entry => not has_reason(verdict_on(entry, scales, withdrawn)))
 }
 
-spec fn ruled_out_of(scored: [Entry], first: Scale, second: Scale) -> [RuledOut] {
-  verdicts = scored.map(entry => RuledOut {
-    item: entry.index,
-    by_first: misses(first, entry.first),
-    by_second: misses(second, entry.second),
-  })
+spec fn ruled_out_of(scored: [Entry], scales: (Scale, Scale)?, withdrawn: [Int]) -> [RuledOut] {
+  scored.map(entry => verdict_on(entry, scales, withdrawn)).filter(verdict => has_reason(verdict))
+}
 
-  verdicts.filter(verdict => verdict.by_first or verdict.by_second)
+spec fn verdict_on(entry: Entry, scales: (Scale, Scale)?, withdrawn: [Int]) -> RuledOut {
+  RuledOut {
+    item: entry.index,
+    by_first: scales is some((first, _)) and misses(first, entry.first),
+    by_second: scales is some((_, second)) and misses(second, entry.second),
+    withdrawn: withdrawn.has(entry.index),
+  }
+}
+
+spec fn has_reason(verdict: RuledOut) -> Bool {
+  verdict.by_first or verdict.by_second or verdict.withdrawn
 }
 
 spec fn are_both_ends(

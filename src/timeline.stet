@@ -60,7 +60,11 @@ pub fn Timeline.new(take entries: List<Entry>, from: Weight, to: Weight) -> Time
 
 // Sweeps the same range again, with one item left out.
 pub fn Timeline.without(self, item: Size) -> Timeline {
-  Timeline(@first_order.filter(entry => entry.index != item), @from, @to)
+  spec others = @input.filter(entry => entry.index != item)
+  claim result.input == others and identical(result.from, @from) and identical(result.to, @to)
+
+  swept = Timeline(@first_order.filter(entry => entry.index != item), @from, @to)
+  Timeline { ..swept, input: proof_only(others) }
 }
 
 fn take_snapshots(first_order: [Entry], turns: [Turn]) -> List<Snapshot> {
