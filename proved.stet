@@ -6,7 +6,7 @@ import ./src/scale { is_mark, misses, span }
 import ./src/ties
 import ./src/top
 
-part proved_scales, src/lemmas/proved, src/lemmas/proved_scales
+part proved_scales, proved_withdrawals, src/lemmas/proved, src/lemmas/proved_scales
 
 pub data Item { first: Int, second: Int }
 

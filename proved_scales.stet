@@ -1,14 +1,22 @@
 // The main promises about scales, in plain arithmetic on the caller's own items.
 part of proved
 
-pub data Request { items: List<Item>, first: Scale, second: Scale, from: Weight, to: Weight }
+// The items in `withdrawn` are withdrawn one at a time, after all the items are ranked.
+pub data Request {
+  items: List<Item>,
+  first: Scale,
+  second: Scale,
+  from: Weight,
+  to: Weight,
+  withdrawn: List<Int>,
+}
 
 fn Request.ranking(self) -> Ranking {
   claim if succeeds {
     ranks_marks_of(result, self) and identical(result.bounds(), (@from, @to))
   }
 
-  ranking = rankdial.rank_on_scales(
+  var ranking = rankdial.rank_on_scales(
     @items,
     item => item.first,
     @first,
@@ -17,13 +25,14 @@ fn Request.ranking(self) -> Ranking {
     @from,
     @to,
   )
+  withdraw_each(edit ranking, @withdrawn)
   proof scales_give_marks(ranking, self)
   ranking
 }
 
 spec fn Request.keeps(self, index: Int) -> Bool {
   item = @items.get(index) else return false
-  not misses(@first, item.first) and not misses(@second, item.second)
+  not misses(@first, item.first) and not misses(@second, item.second) and not @withdrawn.has(index)
 }
 
 // A mark, times the length of its scale.

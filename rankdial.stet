@@ -10,7 +10,7 @@ must not panic
 must terminate
 
 import ./src/entry { entry_of, has_item, position_of }
-import ./src/marking { Marking, remaining_of }
+import ./src/marking { Marking, remaining_of, ruled_out_of }
 import ./src/scale { has_equal_ends }
 import ./src/ties
 import ./src/timeline { Timeline }
@@ -176,7 +176,8 @@ pub fn Ranking.withdraw(self, item: Int) -> Ranking fails UnknownItem | ScalesTo
   }
 
   claim if fails ScalesTooLong(refusal) {
-    @scales() is some((first, second))
+    has_item(@ranked(), item)
+      and @scales() is some((first, second))
       and refusal.is_for(remaining_of(@entries(), @scales(), withdrawn), first, second)
   }
 
@@ -215,7 +216,11 @@ pub fn Ranking.ends(self) -> (Ends?, Ends?) { @marking.ends }
 pub fn Ranking.marks(self) -> List<Marks> { @marking.marks() }
 
 // Returns the items that are worse than a stated worst or were withdrawn, in input order.
-pub fn Ranking.ruled_out(self) -> List<RuledOut> { @marking.ruled_out }
+pub fn Ranking.ruled_out(self) -> List<RuledOut> {
+  claim result == ruled_out_of(@entries(), @scales(), @withdrawn())
+
+  @marking.ruled_out
+}
 
 // Returns the lowest and the highest weight that the ranking covers.
 pub fn Ranking.bounds(self) -> (Weight, Weight) { (@timeline.from, @timeline.to) }
@@ -339,4 +344,17 @@ pub spec fn is_direct_sort(order: [Size], entries: [Entry], weight: Weight) -> B
         entry_of(entries, order[upper]).ranks_above(entry_of(entries, order[lower]), weight)
       }
     }
+}
+
+// It only matters which items were withdrawn, and not in what order or how often. Every other
+// answer is claimed in terms of `ranked()` and the range.
+pub proof fn withdrawal_order_is_ignored(a: Ranking, b: Ranking) {
+  require a.entries() == b.entries(), a.scales() == b.scales()
+  require every item: Size { a.withdrawn().has(item) == b.withdrawn().has(item) }
+  claim a.ruled_out() == b.ruled_out() and a.ends() == b.ends() and a.ranked() == b.ranked()
+  claim a.scales() is none or a.denominator() == b.denominator()
+
+  marking.screenings_agree(a.entries(), a.scales(), a.withdrawn(), b.withdrawn())
+  remaining = remaining_of(a.entries(), a.scales(), a.withdrawn())
+  marking.markings_agree(a.marking, b.marking, remaining, a.scales())
 }

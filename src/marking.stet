@@ -1,6 +1,6 @@
 // Rules out the items that miss a stated worst or are withdrawn, and turns the others' scores into
 // marks.
-import ./entry { Entry, is_numbered }
+import ./entry { Entry, has_item, is_numbered }
 import ./scale {
   Ends, Mark, Scale, are_ends, find_ends, has_equal_ends, in_lowest_terms, is_fraction, is_mark,
   length, misses, progress, reaches_worst, rules_out, span,
@@ -22,6 +22,7 @@ pub type Marking {
 } where denominator > 0
   claim is_numbered(@entries) and every entry in @entries { entry.first >= 0 and entry.second >= 0 }
   claim if @scales is some((first, second)) { are_screened(@remaining, first, second) }
+  claim @is_for(@remaining, @scales)
 
 pub data Marks { item: Size, first: Mark, second: Mark }
 
@@ -96,6 +97,12 @@ pub fn Marking.without(self, item: Size) -> Marking fails ScalesTooLong {
   claim if succeeds { result.is_for(others, @scales) }
   claim if fails ScalesTooLong(refusal) {
     @scales is some((first, second)) and refusal.is_for(others, first, second)
+  }
+
+  claim if fails { has_item(@entries, item) }
+
+  prove if @scales is not none and not has_item(@entries, item) { others == @remaining } by {
+    filter_all(@remaining, entry => entry.index != item)
   }
 
   ruled_out = with_withdrawal(@ruled_out, item)
@@ -190,7 +197,7 @@ fn screen(scored: [Entry], first: Scale, second: Scale) -> (List<Entry>, List<Ru
 // Returns none if it doesn't fit in an Int.
 fn least_common_multiple(first: u64, second: u64) -> Int? {
   require first > 0, second > 0
-  claim if result is some(multiple) { is_common_multiple(multiple, first, second) }
+  claim if result is some(multiple) { is_least_common_multiple(multiple, first, second) }
   claim if result is none {
     every n: Int { not is_common_multiple(n, first, second) }
   }
@@ -231,7 +238,7 @@ spec fn Marking.is_for(self, remaining: [Entry], scales: (Scale, Scale)?) -> Boo
   @scales == (first, second)
     and @remaining == remaining
     and are_both_ends(@ends, remaining, first, second)
-    and is_common_multiple(@denominator, span(@ends.0), span(@ends.1))
+    and is_least_common_multiple(@denominator, span(@ends.0), span(@ends.1))
     and @entries.size == remaining.size
     and every at, entry in @entries {
       entry.index == remaining[at].index
@@ -263,7 +270,7 @@ pub spec fn remaining_of(scored: [Entry], scales: (Scale, Scale)?, withdrawn: [I
   scored.filter(entry => not has_reason(verdict_on(entry, scales, withdrawn)))
 }
 
-spec fn ruled_out_of(scored: [Entry], scales: (Scale, Scale)?, withdrawn: [Int]) -> [RuledOut] {
+pub spec fn ruled_out_of(scored: [Entry], scales: (Scale, Scale)?, withdrawn: [Int]) -> [RuledOut] {
   scored.map(entry => verdict_on(entry, scales, withdrawn)).filter(verdict => has_reason(verdict))
 }
 
@@ -292,4 +299,10 @@ spec fn are_both_ends(
 
 spec fn is_common_multiple(n: Int, a: Int, b: Int) -> Bool {
   0 < a <= n and 0 < b <= n and n % a == 0 and n % b == 0
+}
+
+spec fn is_least_common_multiple(least: Int, a: Int, b: Int) -> Bool {
+  is_common_multiple(least, a, b) and every n: Int {
+    if is_common_multiple(n, a, b) { least <= n }
+  }
 }

@@ -115,3 +115,32 @@ pub proof fn every_item_is_in_one_list(scored: [Entry], scales: (Scale, Scale)?,
     every_item_is_in_one_list(scored[..scored.size - 1], scales, withdrawn)
   }
 }
+
+pub proof fn screenings_agree(
+  scored: [Entry],
+  scales: (Scale, Scale)?,
+  these: [Int],
+  those: [Int],
+) {
+  require every item: Size { these.has(item) == those.has(item) }
+  claim remaining_of(scored, scales, these) == remaining_of(scored, scales, those)
+  claim ruled_out_of(scored, scales, these) == ruled_out_of(scored, scales, those)
+
+  if scored.size > 0 {
+    screenings_agree(scored[..scored.size - 1], scales, these, those)
+    last_is_listed_last(scored, scales, these)
+    last_is_listed_last(scored, scales, those)
+  }
+}
+
+pub proof fn markings_agree(a: Marking, b: Marking, remaining: [Entry], scales: (Scale, Scale)?) {
+  require a.is_for(remaining, scales), b.is_for(remaining, scales)
+  claim a.ends == b.ends and a.entries == b.entries
+  claim scales is none or a.denominator == b.denominator
+
+  if scales is not none {
+    prove a.ends == b.ends
+    prove a.denominator == b.denominator
+    prove every at, entry in a.entries { entry == b.entries[at] }
+  }
+}

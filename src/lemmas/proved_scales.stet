@@ -17,7 +17,8 @@ spec fn has_marks_of(entry: Entry, item: Item, ends: (Ends?, Ends?), denominator
 
 proof fn scales_give_marks(ranking: Ranking, request: Request) {
   require are_scores_of(ranking.entries(), request.items),
-    ranking.is_on_scales(request.first, request.second)
+    ranking.scales() == (request.first, request.second),
+    ranking.withdrawn() == request.withdrawn
   claim ranks_marks_of(ranking, request)
 }
 

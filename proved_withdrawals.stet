@@ -1,0 +1,87 @@
+// The main promises about withdrawals. Those in proved_scales.stet cover withdrawals too.
+part of proved
+
+fn withdraw_each(edit ranking: Ranking, items: [Int]) {
+  spec start = old ranking
+  claim if succeeds { is_after(ranking, start, items) }
+
+  for at, item in items {
+    invariant is_after(ranking, start, items[..at])
+
+    ranking = ranking.withdraw(item)
+  }
+}
+
+spec fn is_after(ranking: Ranking, start: Ranking, withdrawn: [Int]) -> Bool {
+  ranking.entries() == start.entries()
+    and ranking.scales() == start.scales()
+    and identical(ranking.bounds(), start.bounds())
+    and ranking.withdrawn() == start.withdrawn() + withdrawn
+}
+
+// Without scales, the order is a direct sort of just the other items, under their own indexes.
+pub fn order_after_withdrawals(
+  items: [Item],
+  from: Weight,
+  to: Weight,
+  withdrawn: [Int],
+  weight: Weight,
+) -> List<Size> {
+  claim if succeeds {
+    every item: Size {
+      result.has(item) == (item < items.size and not withdrawn.has(item))
+    }
+  }
+
+  claim if succeeds { is_sorted_at(result, items, weight) }
+
+  var ranking = rankdial.rank(items, item => item.first, item => item.second, from, to)
+  withdraw_each(edit ranking, withdrawn)
+  prove every item: Size {
+    has_item(ranking.ranked(), item) == (item < items.size and not withdrawn.has(item))
+  }
+
+  prove every entry in ranking.ranked() { entry == ranking.entries()[entry.index] }
+  ranking.order_at(weight)
+}
+
+// Nobody is shown an offer whose supplier has pulled out, anywhere in the answers.
+pub fn shows_withdrawn_item(ranking: Ranking, item: Size, count: Size, weight: Weight) -> Bool {
+  claim if succeeds and result { not ranking.withdrawn().has(item) }
+
+  prove if has_item(ranking.ranked(), item) { not ranking.withdrawn().has(item) }
+  ranking.order_at(weight).has(item)
+    or ranking.marks().any(marks => marks.item == item)
+    or ranking.leaders().any(stay => stay.item == item)
+    or (ranking.top_ranges(count).get(item) is some(ranges) and not ranges.is_empty())
+    or ranking.crossings()
+      .any(crossing => crossing.ties.any(tie => tie.before.has(item) or tie.after.has(item)))
+}
+
+// Two buyers who hear of the same withdrawals, in any order, end up ranking the same marks.
+pub fn ends_up_alike(start: Ranking, these: [Int], those: [Int]) -> ProofOnly<Bool> {
+  claim if succeeds and every item: Size { these.has(item) == those.has(item) } { result }
+
+  var a = copy start, b = copy start
+  withdraw_each(edit a, these)
+  withdraw_each(edit b, those)
+  spec agree = a.ruled_out() == b.ruled_out() and a.ends() == b.ends() and a.ranked() == b.ranked()
+  prove if (every item: Size { these.has(item) == those.has(item) }) { agree } by {
+    rankdial.withdrawal_order_is_ignored(a, b)
+  }
+
+  proof_only(agree)
+}
+
+// A buyer can withdraw any of her items, unless it's one that a fitted scale was fitted to.
+pub fn try_to_withdraw(ranking: Ranking, item: Int) {
+  claim never panics
+  claim if 0 <= item < ranking.entries().size {
+    succeeds
+      or (has_item(ranking.ranked(), item)
+        and ranking.scales() is some((first, second))
+        and (first is :fitted(_) or second is :fitted(_)))
+  }
+
+  _ = ranking.withdraw(item)
+}
