@@ -228,6 +228,7 @@ pub spec fn Marking.is_of(
   scales: (Scale, Scale)?,
   withdrawn: [Int],
 ) -> Bool {
+  opaque
   @ruled_out == ruled_out_of(scored, scales, withdrawn)
     and @is_for(remaining_of(scored, scales, withdrawn), scales)
 }
