@@ -76,7 +76,6 @@ proof fn one_more_is_listed(scored: [Entry], scales: (Scale, Scale)?, earlier: [
   if scored.last() is some(last) {
     rest = scored[..scored.size - 1]
     one_more_is_listed(rest, scales, earlier, item)
-    last_is_listed_last(scored, scales, earlier)
     last_is_listed_last(scored, scales, earlier + [item])
     listing_at_end(ruled_out_of(rest, scales, earlier), verdict_on(last, scales, earlier), item)
   }
@@ -128,8 +127,6 @@ pub proof fn screenings_agree(
 
   if scored.size > 0 {
     screenings_agree(scored[..scored.size - 1], scales, these, those)
-    last_is_listed_last(scored, scales, these)
-    last_is_listed_last(scored, scales, those)
   }
 }
 
@@ -141,6 +138,5 @@ pub proof fn markings_agree(a: Marking, b: Marking, remaining: [Entry], scales: 
   if scales is not none {
     prove a.ends == b.ends
     prove a.denominator == b.denominator
-    prove every at, entry in a.entries { entry == b.entries[at] }
   }
 }
