@@ -19,8 +19,8 @@ fn main() {
     Offer { name: "Larch", price: 200_000, quality: 39 },
   ]
 
-  // Beware: with a fitted scale, adding an offer can move an end, and so reorder the others.
-  // A stated scale's ends stay put.
+  // Beware: with a fitted scale, adding or withdrawing an offer can move an end, and so reorder
+  // the others. A stated scale's ends stay put.
   ranking = rankdial.rank_on_scales(
     offers,
     offer => offer.price,
@@ -34,6 +34,12 @@ fn main() {
 
   order = ranking.order_at(Weight(40, 100))
   Console.print("At 40% quality: {order.map(item => offers[item].name).join(", ")}")
+
+  // Birch pulls out. The others keep their indexes, and `ranking` keeps its answers.
+  revised = ranking.withdraw(1)
+  for stay in revised.leaders() {
+    Console.print("Without Birch, {offers[stay.item].name} leads in {stay.range}")
+  }
 }
 ```
 ```text
@@ -42,6 +48,8 @@ Alder leads in [0, 1/4]
 Birch leads in (1/4, 2/3]
 Cedar leads in (2/3, 1]
 At 40% quality: Birch, Alder, Cedar
+Without Birch, Alder leads in [0, 1/2]
+Without Birch, Cedar leads in (1/2, 1]
 ```
 A square bracket includes that end, and a round one leaves it out. demo/main.stet also prints the crossings and the top two.
 
@@ -51,13 +59,14 @@ Answers name each item by its index in your whole list, even if some are ruled o
 |-|-|
 | `rank(items, first, second, from, to)` | A `Ranking` for the weights from `from` to `to`, including both. They default to 0 and 1. It fails with `BackwardRange` if `to` is below `from`. |
 | `rank_on_scales(items, first, first_scale, second, second_scale, from, to)` | The same, but blending each item's marks on two `Scale`s. See Scales, below. |
+| `ranking.withdraw(item)` | A new `Ranking` over the same range, with the item at that index ruled out. See Withdrawals, below. |
 | `ranking.order_at(weight)` | The items that aren't ruled out, best first. It fails with `OutsideRange` if the weight isn't within `ranking.bounds()`. |
 | `ranking.crossings()` | One `Crossing` for each weight at which items with different scores tie, even at an end of the range. Each of its `ties` has the `place` where it starts (0 is the top), and its items' order `before` and `after`. |
 | `ranking.top_ranges(count)` | For each item, the list of `Range`s in which it's among the best `count`, which is a `Size` (0 to 2^56). A range has `from`, `to`, `includes_from`, `includes_to` and `has(weight)`. |
 | `ranking.leaders()` | Each `item` that ever comes first, with its `range`, from low weights to high. |
 | `ranking.ends()` | A pair with each scale's `Ends`, if it has any. They're its `worst` and its `best`. |
 | `ranking.marks()` | The `Marks` of each remaining `item`, in input order. Its `first` and `second` each have a `numerator` and a `denominator`, in lowest terms. |
-| `ranking.ruled_out()` | A `RuledOut` for each such `item`, in input order. `by_first` and `by_second` say which scores did it. |
+| `ranking.ruled_out()` | A `RuledOut` for each such `item`, in input order. `by_first` and `by_second` say which scores did it, and `withdrawn` whether it was withdrawn. That field defaults to false, but a pattern has to name it or end in `..`. |
 | `Weight(numerator, denominator)` | A weight. It fails with `InvalidWeight` unless it's from 0 to 1, with a positive denominator. There are also `Weight.zero()` and `Weight.one()`. |
 | `Weight.from_parts(first, second)` | The weight that mixes the scores in this proportion, so 3 parts to 1 is 1/4. The parts are u64s. It fails with `InvalidWeight`, as 0/0, if both are 0. |
 
@@ -68,12 +77,21 @@ You can mix the two kinds.
 - `:stated(worst: 200, best: 0)` has the ends that you give it, and best may be the lower. An item that's worse than worst is **ruled out** at every weight, even 0 and 1. It's in no order or tie, takes no place, and has an empty list of top ranges. One exactly at worst stays.
 - `:fitted(:higher_is_better)` or `:fitted(:lower_is_better)` runs from the worst to the best score among the items that aren't ruled out. With no such items, it has no ends.
 
-An item's **mark** is exactly (score - worst) / (best - worst). It's 1 for a score beyond best, and on a fitted scale whose ends are equal. All that this page says of orders, crossings and ranges then holds of the remaining items, with marks in place of scores. So items with the same two marks count as identical and keep their input order, even if one is further beyond best. A ranking without scales has no ends or marks, and rules nobody out.
+An item's **mark** is exactly (score - worst) / (best - worst). It's 1 for a score beyond best, and on a fitted scale whose ends are equal. All that this page says of orders, crossings and ranges then holds of the remaining items, with marks in place of scores. So items with the same two marks count as identical and keep their input order, even if one is further beyond best. A ranking without scales has no ends or marks, and only rules out the items that you withdraw.
 
 `rank_on_scales` fails with the first of these that applies:
 1. `BackwardRange`, if `to` is below `from`.
 2. `EqualEnds`, with the `score` and the `number`, if a stated scale's ends are equal. The first score is checked first.
 3. `ScalesTooLong`, with the `first` and `second` scales' ends, if **the least common multiple of their lengths is above 2^63 - 1**. A length is the distance between the ends, or 1 if they're equal or absent. Two lengths of up to 3 billion always fit. Within this limit nothing is rounded, whatever the scores. `rank` has no limit.
+
+## Withdrawals
+`withdraw` works with scales or without, and calls no score function. You can withdraw more items from the ranking that it returns, down to the last one.
+
+A withdrawn item counts as ruled out, so it has no marks, and **fitted scales are fitted again to the items that remain**. An item that a score has already ruled out can be withdrawn too, and is listed once with all of its reasons. Withdrawing an item a second time changes nothing, and the ranking that you end with doesn't depend on the order of your withdrawals.
+
+`withdraw` fails with:
+- `UnknownItem`, with the `index` and the `item_count` of your whole list, if the index isn't in that list.
+- `ScalesTooLong`, with the new ends, if a fitted end moves so that the scales are over the limit. Lengths of 2^32 and 2^32 fit, for example, but 2^32 and 2^32 - 1 don't. Each withdrawal is checked on its own, so with lengths above 3 billion, one order of withdrawals can be refused partway where another isn't.
 
 ## Cost
 `rank` sorts once, and then goes from one meeting of neighbors to the next, reversing all the items that meet at a point in one step. So its time and memory grow with the total size of the ties in the range. With unrelated scores, a quarter of n² pairs cross between 0 and 1, so narrow the range if you have many thousands of such items. bench/main.stet measured these, over the whole dial:
@@ -87,7 +105,9 @@ An item's **mark** is exactly (score - worst) / (best - worst). It's 1 for a sco
 
 The second ranking takes about 230 MB, or 1.1 GB with its list of crossings.
 
-Scales add a few passes over the items, and a record for each. A million items, half of them ruled out, with 73 crossings among the rest, take 0.2 s to rank and 0.1 s for `marks`.
+Scales add a few passes over the items, and two records for each. A million items, half of them ruled out, with 73 crossings among the rest, take 0.2 s to rank and 0.1 s for `marks`.
+
+Each withdrawal ranks the remaining items again, so it takes about as much time and memory as the first ranking did.
 
 Identical items aren't merged, so a group of them is paid for each time that it's passed, however few crossings there are. The last ranking takes 300 MB, and one with four times the items takes 4.7 GB. A million items with scores from 0 to 100 take about 40 s and 8.5 GB. If your scores repeat that much, rank one item for each pair of scores, which there takes under 4 s and 0.5 GB. Places and counts are then of those pairs. With scales, it's repeated marks that count.
 
@@ -109,20 +129,26 @@ These hold for all scores, scales and weights.
 - An item's ranges go from low weights to high. None is empty, and there's a gap between each and the next. The leaders are in the order that their ranges begin.
 
 **Scales**
-- Just the items that are worse than a stated worst are ruled out, and they're listed in input order with the right scores. None is in any order, tie, range or list of leaders.
+- Just the items that are worse than a stated worst or are withdrawn are ruled out, and they're listed once each, in input order, with the right reasons. None is in any order, tie, range or list of leaders.
 - A stated scale's ends are as given, and a fitted one's are the worst and best scores of the remaining items.
 - The marks that are shown, and those that are blended, are exact. So the order is a direct, stable sort of the remaining items by their blended marks, and all that's above holds with marks in place of scores.
 - On one scale, a better score never has a lower mark, and changing the unit or the zero of a score and of the ends leaves its mark alone.
 
+**Withdrawals**
+- After any withdrawals, with scales or without, all that's above holds of the items that remain, over the same range and under the same indexes.
+- A withdrawn item is in no order, tie, range or list of leaders, and has no marks.
+- Withdrawing the same items in any order, with any repeats, gives the same ruled-out list, the same ends, and the same scores or marks to blend, if neither order is refused.
+
 **Refusals**
 - `rank` refuses just a backward range, `order_at` just a weight outside the range, `Weight` just a fraction that isn't from 0 to 1 with a positive denominator, and `Weight.from_parts` just two zeros. Each refusal holds the values that were given.
 - `rank_on_scales` refuses in just the three cases above, in that order, and names the right weights, number or ends.
+- `withdraw` refuses in just its two cases, and names the right numbers or ends. An item in your list is only refused if it still remains and a scale is fitted.
 
 **Ending and memory**
 - Every call ends, and none panics.
 - A ranking of n items keeps one record for each tie, and there are at most n² of those. Its saved orders hold n entries, and at most one more for every eight items in its ties.
 
-proved.stet and proved_scales.stet state the main ones in a caller's terms, in plain arithmetic on the caller's items.
+proved.stet, proved_scales.stet and proved_withdrawals.stet state the main ones in a caller's terms, in plain arithmetic on the caller's items.
 
 ### Where the proofs stop
 - The scoring step of `rank` and `rank_on_scales` is generic, so it's proved for the item types and score functions that this project gives it. Your own score functions can still panic or loop.
@@ -133,10 +159,11 @@ proved.stet and proved_scales.stet state the main ones in a caller's terms, in p
 ## What's only tested
 - That a range defaults to the whole dial.
 - That two whole rankings on scales agree when a unit or a zero is changed, or a ruled-out item is added. Each ranking is proved right on its own.
+- That two orders of withdrawal give equal lists of orders, crossings, ranges and marks. Each list is proved right on its own, for the same scores or marks.
 - That a ranking without scales shows no ends or marks.
 - That `leaders` names no item twice.
 - That each score function is called once for each item.
 - That `order_at` has a saved order near enough to replay from in linear time. No other limit on time is checked, apart from two large inputs.
 - Lowest terms of weights and marks, `to_float`, printing, and the words of each refusal.
 
-The answers are also compared with a slow model in big integers (tests/model.tests), on small scores, on scores at the limits of an Int, and on crossings that a float can't tell apart. tests/marks.tests does the same for scales, on small and extreme scores, and at the limit.
+The answers are also compared with a slow model in big integers (tests/model.tests), on small scores, on scores at the limits of an Int, and on crossings that a float can't tell apart. tests/marks.tests does the same for scales and withdrawals, on small and extreme scores, and at the limit.
