@@ -107,7 +107,7 @@ The second ranking takes about 230 MB, or 1.1 GB with its list of crossings.
 
 Scales add a few passes over the items, and two records for each. A million items, half of them ruled out, with 73 crossings among the rest, take 0.2 s to rank and 0.1 s for `marks`.
 
-Each withdrawal ranks the remaining items again, so it takes about as much time and memory as the first ranking did.
+Each withdrawal ranks the remaining items again, so it usually takes about as much time and memory as the first ranking did. It can take far more if a fitted end moves, and brings many crossings into a narrow range. Among 20,000 unrelated items that took 0.1 s to rank from 1/4 to 3/4, withdrawing one outlier took 27 s and 2.2 GB.
 
 Identical items aren't merged, so a group of them is paid for each time that it's passed, however few crossings there are. The last ranking takes 300 MB, and one with four times the items takes 4.7 GB. A million items with scores from 0 to 100 take about 40 s and 8.5 GB. If your scores repeat that much, rank one item for each pair of scores, which there takes under 4 s and 0.5 GB. Places and counts are then of those pairs. With scales, it's repeated marks that count.
 
@@ -132,17 +132,18 @@ These hold for all scores, scales and weights.
 - Just the items that are worse than a stated worst or are withdrawn are ruled out, and they're listed once each, in input order, with the right reasons. None is in any order, tie, range or list of leaders.
 - A stated scale's ends are as given, and a fitted one's are the worst and best scores of the remaining items.
 - The marks that are shown, and those that are blended, are exact. So the order is a direct, stable sort of the remaining items by their blended marks, and all that's above holds with marks in place of scores.
-- On one scale, a better score never has a lower mark, and changing the unit or the zero of a score and of the ends leaves its mark alone.
+- On the same scale, a better score never has a lower mark.
+- Converting a score and its scale's ends to another unit, or another zero, leaves its mark alone.
 
 **Withdrawals**
-- After any withdrawals, with scales or without, all that's above holds of the items that remain, over the same range and under the same indexes.
+- After any withdrawals, with scales or without, all that's above holds of the items that remain, over the same range and under the same indexes. With a fitted scale, that's by their new marks, so their order can change.
 - A withdrawn item is in no order, tie, range or list of leaders, and has no marks.
-- Withdrawing the same items in any order, with any repeats, gives the same ruled-out list, the same ends, and the same scores or marks to blend, if neither order is refused.
+- As long as no withdrawal is refused, their order and any repeats make no difference to the ruled-out list, the ends, or the scores or marks that are blended.
 
 **Refusals**
 - `rank` refuses just a backward range, `order_at` just a weight outside the range, `Weight` just a fraction that isn't from 0 to 1 with a positive denominator, and `Weight.from_parts` just two zeros. Each refusal holds the values that were given.
-- `rank_on_scales` refuses in just the three cases above, in that order, and names the right weights, number or ends.
-- `withdraw` refuses in just its two cases, and names the right numbers or ends. An item in your list is only refused if it still remains and a scale is fitted.
+- `rank_on_scales` refuses just a backward range, a stated scale with equal ends, and scales over the limit, in that order. It names the right weights, number or ends.
+- `withdraw` refuses just an index outside your list, and new ends that are over the limit. It names the right numbers or ends. An item in your list is only refused if it still remains and a scale is fitted.
 
 **Ending and memory**
 - Every call ends, and none panics.
@@ -152,18 +153,19 @@ proved.stet, proved_scales.stet and proved_withdrawals.stet state the main ones 
 
 ### Where the proofs stop
 - The scoring step of `rank` and `rank_on_scales` is generic, so it's proved for the item types and score functions that this project gives it. Your own score functions can still panic or loop.
-- Running out of memory isn't ruled out. The limit above counts records, and not bytes, and it leaves out what a call uses as it works.
+- Running out of memory isn't ruled out. The limit above counts records, and not bytes. It leaves out the records kept for scales and for ruled-out items, and what a call uses as it works.
 - A number that doesn't fit a parameter's type, such as a negative `count`, panics in your own code, before the call.
 - A program that says `must not panic` can't use the package, since Stet doesn't apply these proofs to that line. Put `claim never panics` on the function that calls it instead. `must only panic explicitly` and `must terminate` work.
 
 ## What's only tested
-- That a range defaults to the whole dial.
+- That `Weight.zero()` is 0 and `Weight.one()` is 1, and that a range defaults to the whole dial.
 - That two whole rankings on scales agree when a unit or a zero is changed, or a ruled-out item is added. Each ranking is proved right on its own.
 - That two orders of withdrawal give equal lists of orders, crossings, ranges and marks. Each list is proved right on its own, for the same scores or marks.
 - That a ranking without scales shows no ends or marks.
 - That `leaders` names no item twice.
 - That each score function is called once for each item.
 - That `order_at` has a saved order near enough to replay from in linear time. No other limit on time is checked, apart from two large inputs.
-- Lowest terms of weights and marks, `to_float`, printing, and the words of each refusal.
+- Reading a weight out by `fraction()`, `to_float()` or printing. The weight itself is proved exact, and so is comparing it.
+- That weights and marks are in lowest terms, how ranges and marks print, and the words of each refusal.
 
 The answers are also compared with a slow model in big integers (tests/model.tests), on small scores, on scores at the limits of an Int, and on crossings that a float can't tell apart. tests/marks.tests does the same for scales and withdrawals, on small and extreme scores, and at the limit.
