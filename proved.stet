@@ -2,7 +2,7 @@
 // items. This file is only here for its proofs.
 import ./rankdial { Crossing, Ends, Entry, Ranking, Scale, Tie, Weight }
 import ./src/entry { entry_of, has_item, leads_between, steeper_keeps_lead, tie_only_once }
-import ./src/scale { is_mark, misses, span }
+import ./src/scale { gain, is_mark, misses, span }
 import ./src/ties
 import ./src/top
 

@@ -35,18 +35,6 @@ spec fn Request.keeps(self, index: Int) -> Bool {
   not misses(@first, item.first) and not misses(@second, item.second) and not @withdrawn.has(index)
 }
 
-// A mark, times the length of its scale.
-spec fn gain(ends: Ends?, score: Int) -> Int {
-  Ends { worst, best } = ends else return 1
-  if worst < best {
-    min(score, best) - worst
-  } else if best < worst {
-    worst - max(score, best)
-  } else {
-    1
-  }
-}
-
 // The blend of an item's marks, times both lengths and the weight's denominator.
 spec fn marked_blend(item: Item, ends: (Ends?, Ends?), weight: Weight) -> Int {
   opaque

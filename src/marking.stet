@@ -2,7 +2,7 @@
 // marks.
 import ./entry { Entry, has_item, is_numbered }
 import ./scale {
-  Ends, Mark, Scale, are_ends, find_ends, has_equal_ends, in_lowest_terms, is_fraction, is_mark,
+  Ends, Mark, Scale, are_ends, find_ends, has_equal_ends, in_lowest_terms, is_denominator, is_fraction, is_mark,
   length, misses, progress, reaches_worst, rules_out, span,
 }
 
@@ -261,10 +261,10 @@ pub spec fn ScalesTooLong.is_of(self, scored: [Entry], first: Scale, second: Sca
   @is_for(remaining_of(scored, (first, second), []), first, second)
 }
 
-// It names the right ends, and no Int is a multiple of both lengths.
+// It names the right ends, and no Int is a common denominator of the marks.
 pub spec fn ScalesTooLong.is_for(self, remaining: [Entry], first: Scale, second: Scale) -> Bool {
   are_both_ends((@first, @second), remaining, first, second)
-    and every n: Int { not is_common_multiple(n, span(@first), span(@second)) }
+    and every n: Int { not is_common_denominator(n, (@first, @second), remaining) }
 }
 
 pub spec fn remaining_of(scored: [Entry], scales: (Scale, Scale)?, withdrawn: [Int]) -> [Entry] {
@@ -296,6 +296,11 @@ spec fn are_both_ends(
 ) -> Bool {
   are_ends(ends.0, first, remaining.map(entry => entry.first))
     and are_ends(ends.1, second, remaining.map(entry => entry.second))
+}
+
+spec fn is_common_denominator(n: Int, ends: (Ends?, Ends?), remaining: [Entry]) -> Bool {
+  is_denominator(n, ends.0, remaining.map(entry => entry.first))
+    and is_denominator(n, ends.1, remaining.map(entry => entry.second))
 }
 
 spec fn is_common_multiple(n: Int, a: Int, b: Int) -> Bool {

@@ -90,6 +90,26 @@ pub spec fn span(ends: Ends?) -> Int {
   max(max(best - worst, worst - best), 1)
 }
 
+// A mark, times the length of its scale.
+pub spec fn gain(ends: Ends?, score: Int) -> Int {
+  Ends { worst, best } = ends else return 1
+  if worst < best {
+    min(score, best) - worst
+  } else if best < worst {
+    worst - max(score, best)
+  } else {
+    1
+  }
+}
+
+// Every score's mark can be written over n. That is, n is a multiple of all their denominators, in
+// lowest terms.
+pub spec fn is_denominator(n: Int, ends: Ends?, scores: [Int]) -> Bool {
+  n > 0 and every score in scores { divides(span(ends), gain(ends, score) * n) }
+}
+
+pub spec fn divides(divisor: Int, n: Int) -> Bool { divisor > 0 and n % divisor == 0 }
+
 // The fraction is exactly (score - worst) / (best - worst), or 1 if the score is beyond best or the
 // ends are equal.
 pub spec fn is_mark(numerator: Int, denominator: Int, ends: Ends?, score: Int) -> Bool {

@@ -67,10 +67,6 @@ fn model_mark(ends: Ends?, score: Int) -> Fraction {
   if worst == best or mark.numerator > mark.denominator { model.one } else { mark }
 }
 
-fn model_length(ends: Ends?) -> i128 {
-  ends.map(known => max((i128(known.best) - known.worst).abs(), 1)) else 1
-}
-
 fn gcd(a: i128, b: i128) -> i128 {
   if b == 0 { a } else { gcd(b, a % b) }
 }
@@ -81,6 +77,17 @@ fn reduced(mark: Fraction) -> Mark {
 }
 
 data Marked { item: Size, first: Fraction, second: Fraction }
+
+// The least common multiple of the marks' denominators, in lowest terms, if it's within the limit.
+fn common_denominator(marked: [Marked]) -> Int? {
+  var multiple = 1
+  for mark in marked.map(each => each.first) + marked.map(each => each.second) {
+    denominator = mark.denominator / gcd(mark.numerator, mark.denominator)
+    multiple = try model.times(multiple, denominator / gcd(denominator, multiple)).to_int()
+  }
+
+  multiple
+}
 
 // The numerator and the denominator of (1 - at) * first + at * second.
 fn Marked.blend(self, at: Fraction) -> (Integer, Integer) {
@@ -132,8 +139,13 @@ fn check_against_model(request: Request) {
   remaining = verdicts.filter(each => not has_reason(each)).map(each => each.item)
   first = model_ends(request.first, remaining.map(item => request.items[item].first))
   second = model_ends(request.second, remaining.map(item => request.items[item].second))
-  (a, b) = (model_length(first), model_length(second))
-  multiple = model.times(a / gcd(a, b), b).to_int()
+  marked = remaining.map(item => Marked {
+    item,
+    first: model_mark(first, request.items[item].first),
+    second: model_mark(second, request.items[item].second),
+  })
+
+  multiple = common_denominator(marked)
   ranking = request.real_ranking() catch ScalesTooLong(refusal) {
     expect multiple is none and refusal == ScalesTooLong { first, second }
     return
@@ -141,12 +153,6 @@ fn check_against_model(request: Request) {
 
   expect ranking.ends() == (first, second)
   expect ranking.ruled_out() == verdicts.filter(has_reason)
-
-  marked = remaining.map(item => Marked {
-    item,
-    first: model_mark(first, request.items[item].first),
-    second: model_mark(second, request.items[item].second),
-  })
 
   expect ranking.marks().map(each => (each.item, each.first, each.second))
     == marked.map(each => (each.item, reduced(each.first), reduced(each.second)))
@@ -248,8 +254,14 @@ fn check_alike(ranking: Ranking, other: Ranking, index_of: fn(Size) -> Size) {
   }
 }
 
+// Two scales of such scores are often over the limit, and they leave room for a factor of 2^15.
+type LargeScore = Int where -(1 << 47) <= it <= 1 << 47
+
+// A small scale's ends still fit in an Int with this as a factor and an offset. Its length may not.
+type Huge = Int where -(1 << 60) <= it <= 1 << 60
+
 // A negative factor turns a score around, as from a price to a saving.
-data Conversion { factor: i16, offset: i32 } where factor != 0
+data Conversion { factor: Huge, offset: Huge } where factor != 0
 
 fn Conversion.score(self, score: Int) -> Int { score * @factor + @offset }
 
@@ -262,15 +274,9 @@ fn Conversion.scale(self, scale: Scale) -> Scale {
   }
 }
 
-test "changing a score's unit or its zero changes no answer" (
-  pairs: [(SmallScore, SmallScore)],
-  first: SmallScale,
-  second: SmallScale,
-  a: Conversion,
-  b: Conversion,
-) {
-  request = Request { items: model.few_scores(pairs), first: first.scale(), second: second.scale() }
+fn check_conversion(request: Request, a: Conversion, b: Conversion) {
   converted = Request {
+    ..request,
     items: request.items.map(item => Scores {
       first: a.score(item.first),
       second: b.score(item.second),
@@ -279,10 +285,55 @@ test "changing a score's unit or its zero changes no answer" (
     second: b.scale(request.second),
   }
 
-  ranking = request.real_ranking() catch EqualEnds(_) { return }
+  ranking = request.real_ranking() catch refusal {
+    if refusal is EqualEnds(_) {
+      expect converted.real_ranking() fails EqualEnds { .. }
+    } else {
+      expect refusal is ScalesTooLong(_)
+      expect converted.real_ranking() fails ScalesTooLong { .. }
+    }
+
+    return
+  }
+
   other = converted.real_ranking()
   expect other.ruled_out() == ranking.ruled_out()
   check_alike(ranking, other, item => item)
+}
+
+test "changing a score's unit or its zero changes no answer" (
+  pairs: [(SmallScore, SmallScore)],
+  first: SmallScale,
+  second: SmallScale,
+  a: Conversion,
+  b: Conversion,
+  picks: [u8],
+) {
+  request = Request { items: model.few_scores(pairs), first: first.scale(), second: second.scale() }
+  check_conversion(request, a, b)
+  check_conversion(Request { ..request, withdrawn: indexes(picks, request.items.size) }, a, b)
+}
+
+fn fitted_request(
+  pairs: [(LargeScore, LargeScore)],
+  directions: (Direction, Direction),
+) -> Request {
+  items = pairs.first_items(6).map(((first, second)) => Scores { first, second })
+  Request { items, first: :fitted(directions.0), second: :fitted(directions.1) }
+}
+
+test "changing a score's unit or its zero doesn't change whether it's over the limit" (
+  pairs: [(LargeScore, LargeScore)],
+  directions: (Direction, Direction),
+  factors: (i16, i16),
+  offset: Huge,
+  picks: [u8],
+) {
+  if factors.0 == 0 or factors.1 == 0 { return }
+  (a, b) = (Conversion { factor: factors.0, offset }, Conversion { factor: factors.1, offset })
+  request = fitted_request(pairs, directions)
+  check_conversion(request, a, b)
+  check_conversion(Request { ..request, withdrawn: indexes(picks, request.items.size) }, a, b)
 }
 
 test "adding an item that's ruled out changes nothing about the others but their indexes" (
