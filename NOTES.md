@@ -1,8 +1,7 @@
 # Notes
 
 ## Open questions
-1. Should a withdrawal move a fitted scale's ends? It does, since a withdrawn item counts as ruled out (rules 15 and 19). So withdrawing an item that alone holds an end changes the others' marks, and can reorder them. None of the ticket's cases withdraws such an item.
-2. May a withdrawal be refused because the new ends are over the limit? It is, by rule 7, though the ticket only refuses an unknown index. It takes a fitted scale, and a length above 3 billion. One order of withdrawals can then be refused partway where another isn't, and two items that could go together may each be refused alone. A call that withdraws several items at once would mend those two cases.
+None.
 
 ## Rules that always hold
 Rules 1 to 6 are about the items that aren't ruled out. With scales, their exact marks take the place of their scores.
@@ -13,7 +12,7 @@ Rules 1 to 6 are about the items that aren't ruled out. With scales, their exact
 4. Once an item has passed another, it never falls behind it again.
 5. Items with identical scores stay in the order that I gave them.
 6. An item's ranges cover exactly the weights at which it's among the top few.
-7. No score is too large, and no two crossings are too close, for an exact answer. The one limit is on scales, which are refused if the least common multiple of their lengths is above 2^63 - 1.
+7. No score is too large, and no two crossings are too close, for an exact answer. The one limit is on marks. A ranking or a withdrawal is over it just if the denominators of the remaining items' marks, in lowest terms, have a least common multiple above 2^63 - 1.
 8. Every call ends, and none panics.
 9. A refusal names the weights, numbers or ends that it's about, and the range that applied.
 10. A ranking's memory stays in proportion to my items and the total size of its ties.
@@ -24,7 +23,7 @@ Rules 1 to 6 are about the items that aren't ruled out. With scales, their exact
 15. A fitted scale's ends are the worst and best scores of the items that aren't ruled out. With no such items, it has no ends.
 16. An item is ruled out just if it's worse than a stated worst, or I've withdrawn it. It's then in no order, tie or range, at any weight, and has no marks. It's listed once, in input order, with all of its reasons.
 17. Every answer names an item by its index in my whole list, whatever I've withdrawn.
-18. Changing a score's unit or its zero, along with any stated ends, changes no mark, order, crossing or range, within the limit.
+18. Changing a score's unit or its zero, along with any stated ends, changes no mark, order, crossing or range, nor whether I'm refused.
 19. Adding an item that's ruled out changes nothing about the others but their indexes.
 20. The ranking that I end with doesn't depend on the order in which I withdrew the items, and withdrawing one a second time changes nothing.
 21. A withdrawal gives me a new ranking over the same range, and calls no score function. The ranking that I started from keeps its answers.
@@ -32,7 +31,6 @@ Rules 1 to 6 are about the items that aren't ruled out. With scales, their exact
 ## Other rules
 - A range of a single weight is allowed, and so is a list with no items.
 - Nobody is among the top 0, and every remaining item is among the top n if no more than n remain.
-- With scales, a backward range is refused first, then a stated scale with equal ends (the first score's before the second's), and then scales that are over the limit.
-- Scales that are over the limit are refused even if no item remains.
+- With scales, a backward range is refused first, then a stated scale with equal ends (the first score's before the second's), and then marks that are over the limit.
 - An item that a score has ruled out may be withdrawn too, and so may the last remaining item.
 - Withdrawing an index that isn't in my list, even a negative one, is refused with that index and the number of items in the whole list.

@@ -82,7 +82,9 @@ An item's **mark** is exactly (score - worst) / (best - worst). It's 1 for a sco
 `rank_on_scales` fails with the first of these that applies:
 1. `BackwardRange`, if `to` is below `from`.
 2. `EqualEnds`, with the `score` and the `number`, if a stated scale's ends are equal. The first score is checked first.
-3. `ScalesTooLong`, with the `first` and `second` scales' ends, if **the least common multiple of their lengths is above 2^63 - 1**. A length is the distance between the ends, or 1 if they're equal or absent. Two lengths of up to 3 billion always fit. Within this limit nothing is rounded, whatever the scores. `rank` has no limit.
+3. `ScalesTooLong`, with the `first` and `second` scales' ends, if the marks are over the limit.
+
+Take both marks of every remaining item, in lowest terms. They're over the limit just if **the least common multiple of all their denominators is above 2^63 - 1**. With no remaining items they never are, nor if each scale's ends are at most 3 billion apart. The limit doesn't depend on units, so whole gigabytes can be given in bytes. If you're refused, round the scores to a larger unit, such as the nearest gigabyte. Within this limit nothing is rounded, whatever the scores. `rank` has no limit.
 
 ## Withdrawals
 `withdraw` works with scales or without, and calls no score function. You can withdraw more items from the ranking that it returns, down to the last one.
@@ -91,7 +93,7 @@ A withdrawn item counts as ruled out, so it has no marks, and **fitted scales ar
 
 `withdraw` fails with:
 - `UnknownItem`, with the `index` and the `item_count` of your whole list, if the index isn't in that list.
-- `ScalesTooLong`, with the new ends, if a fitted end moves so that the scales are over the limit. Lengths of 2^32 and 2^32 fit, for example, but 2^32 and 2^32 - 1 don't. Each withdrawal is checked on its own, so with lengths above 3 billion, one order of withdrawals can be refused partway where another isn't.
+- `ScalesTooLong`, with the new ends, if a fitted end moves so that the marks are over the limit. Marks of 1/2^32 and 1/2^32 fit, for example, but 1/2^32 and 1/(2^32 - 1) don't. Each withdrawal is checked on its own, so one order of withdrawals can be refused partway where another isn't.
 
 ## Cost
 `rank` sorts once, and then goes from one meeting of neighbors to the next, reversing all the items that meet at a point in one step. So its time and memory grow with the total size of the ties in the range. With unrelated scores, a quarter of n² pairs cross between 0 and 1, so narrow the range if you have many thousands of such items. bench/main.stet measured these, over the whole dial:
@@ -142,8 +144,8 @@ These hold for all scores, scales and weights.
 
 **Refusals**
 - `rank` refuses just a backward range, `order_at` just a weight outside the range, `Weight` just a fraction that isn't from 0 to 1 with a positive denominator, and `Weight.from_parts` just two zeros. Each refusal holds the values that were given.
-- `rank_on_scales` refuses just a backward range, a stated scale with equal ends, and scales over the limit, in that order. It names the right weights, number or ends.
-- `withdraw` refuses just an index outside your list, and new ends that are over the limit. It names the right numbers or ends. An item in your list is only refused if it still remains and a scale is fitted.
+- `rank_on_scales` refuses just a backward range, a stated scale with equal ends, and marks over the limit, in that order. It names the right weights, number or ends.
+- `withdraw` refuses just an index outside your list, and new marks that are over the limit. It names the right numbers or ends. An item in your list is only refused if it still remains and a scale is fitted.
 
 **Ending and memory**
 - Every call ends, and none panics.
@@ -159,7 +161,7 @@ proved.stet, proved_scales.stet and proved_withdrawals.stet state the main ones 
 
 ## What's only tested
 - That `Weight.zero()` is 0 and `Weight.one()` is 1, and that a range defaults to the whole dial.
-- That two whole rankings on scales agree when a unit or a zero is changed, or a ruled-out item is added. Each ranking is proved right on its own.
+- That two whole rankings on scales agree when a unit or a zero is changed, or a ruled-out item is added, and that a request is refused alike in any unit. Each ranking and refusal is proved right on its own.
 - That two orders of withdrawal give equal lists of orders, crossings, ranges and marks. Each list is proved right on its own, for the same scores or marks.
 - That a ranking without scales shows no ends or marks.
 - That `leaders` names no item twice.

@@ -177,6 +177,7 @@ pub fn Ranking.withdraw(self, item: Int) -> Ranking fails UnknownItem | ScalesTo
 
   claim if fails ScalesTooLong(refusal) {
     has_item(@ranked(), item)
+      and marking.has_fitted_scale(@scales())
       and @scales() is some((first, second))
       and refusal.is_for(remaining_of(@entries(), @scales(), withdrawn), first, second)
   }

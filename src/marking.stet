@@ -2,8 +2,9 @@
 // marks.
 import ./entry { Entry, has_item, is_numbered }
 import ./scale {
-  Ends, Mark, Scale, are_ends, find_ends, has_equal_ends, in_lowest_terms, is_denominator, is_fraction, is_mark,
-  length, misses, progress, reaches_worst, rules_out, span,
+  Ends, Mark, Scale, are_ends, divides, find_ends, gain, has_equal_ends, in_lowest_terms,
+  is_denominator, is_fraction, is_mark, length, longest_step, misses, progress, reaches_worst,
+  rules_out, span, steps_give_denominators, steps_keep_mark,
 }
 
 part lemmas/marking
@@ -40,12 +41,14 @@ EqualEnds is Shown {
   }
 }
 
+// The remaining items' marks are over the limit, on the scales with these ends.
 pub data ScalesTooLong { first: Ends?, second: Ends? }
 
 ScalesTooLong is Shown {
   fn text(self) -> Text {
     scales = "{describe(@first)} and {describe(@second)}"
-    "the lengths of {scales} have a least common multiple above 2^63 - 1"
+    limit = "have denominators with a least common multiple above 2^63 - 1"
+    "the marks on {scales} {limit}, so try rounding the scores to a larger unit"
   }
 }
 
@@ -86,8 +89,8 @@ pub fn Marking.new(scored: [Entry], first: Scale, second: Scale) -> Marking
   put_on_scales(remaining, ruled_out, first, second)
 }
 
-// Rules an item out as withdrawn, and marks the rest again. A shorter scale can share fewer factors
-// with the other, so the new ends may be over the limit.
+// Rules an item out as withdrawn, and marks the rest again. If a fitted end moves, the new marks
+// may be over the limit.
 pub fn Marking.without(self, item: Size) -> Marking fails ScalesTooLong {
   spec others = @remaining.filter(entry => entry.index != item)
   claim if succeeds {
@@ -99,7 +102,7 @@ pub fn Marking.without(self, item: Size) -> Marking fails ScalesTooLong {
     @scales is some((first, second)) and refusal.is_for(others, first, second)
   }
 
-  claim if fails { has_item(@entries, item) }
+  claim if fails { has_item(@entries, item) and has_fitted_scale(@scales) }
 
   prove if @scales is not none and not has_item(@entries, item) { others == @remaining } by {
     filter_all(@remaining, entry => entry.index != item)
@@ -107,6 +110,7 @@ pub fn Marking.without(self, item: Size) -> Marking fails ScalesTooLong {
 
   ruled_out = with_withdrawal(@ruled_out, item)
   (first, second) = @scales else return Marking { ..Marking.empty(), ruled_out }
+  proof fewer_marks_keep_denominator(@denominator, @ends, @remaining, others)
   put_on_scales(@remaining.filter(entry => entry.index != item), ruled_out, first, second)
 }
 
@@ -134,22 +138,23 @@ fn put_on_scales(
   claim if fails ScalesTooLong(refusal) { refusal.is_for(old remaining, first, second) }
 
   scales = (first, second)
-  ends = (
-    find_ends(first, remaining.map(entry => entry.first)),
-    find_ends(second, remaining.map(entry => entry.second)),
-  )
-
-  denominator = least_common_multiple(length(ends.0), length(ends.1))
-    else fail ScalesTooLong { first: ends.0, second: ends.1 }
+  (firsts, seconds) = (remaining.map(entry => entry.first), remaining.map(entry => entry.second))
+  ends = (find_ends(first, firsts), find_ends(second, seconds))
 
   // A scale only lacks ends if no item remains.
   (some(first_ends), some(second_ends)) = ends
-    else return Marking { ends, denominator, entries: [], ruled_out, scales, remaining }
+    else return Marking { ends, denominator: 1, entries: [], ruled_out, scales, remaining }
+
+  steps = (longest_step(first_ends, firsts), longest_step(second_ends, seconds))
+  proof steps_give_denominators(steps.0, ends.0, firsts)
+  proof steps_give_denominators(steps.1, ends.1, seconds)
+  denominator = least_common_multiple(length(ends.0) / steps.0, length(ends.1) / steps.1)
+    else fail ScalesTooLong { first: ends.0, second: ends.1 }
 
   entries = remaining.map(entry => Entry {
     index: entry.index,
-    first: numerator(first_ends, entry.first, denominator),
-    second: numerator(second_ends, entry.second, denominator),
+    first: numerator(first_ends, steps.0, entry.first, denominator),
+    second: numerator(second_ends, steps.1, entry.second, denominator),
   })
 
   Marking { ends, denominator, entries, ruled_out, scales, remaining }
@@ -212,13 +217,15 @@ fn least_common_multiple(first: u64, second: u64) -> Int? {
   (a / a.gcd(b)).checked_mul(b)
 }
 
-// A score's mark, times a multiple of its scale's length.
-fn numerator(ends: Ends, score: Int, denominator: Int) -> Int {
-  proved require span(ends) <= denominator and denominator % span(ends) == 0
-  claim 0 <= result <= denominator
-  claim if reaches_worst(ends, score) { is_mark(result, denominator, ends, score) }
+// A score's mark, times a multiple of the number of steps in its scale.
+fn numerator(ends: Ends, step: u64, score: Int, denominator: Int) -> Int {
+  proved require reaches_worst(ends, score) and denominator > 0
+  proved require step > 0 and divides(step, span(ends)) and divides(step, gain(ends, score))
+  proved require divides(span(ends) / step, denominator)
+  claim 0 <= result <= denominator and is_mark(result, denominator, ends, score)
 
-  Int(progress(ends, score)) * (denominator / Int(length(ends)))
+  proof steps_keep_mark(ends, score, gain(ends, score), step, denominator)
+  Int(progress(ends, score) / step) * (denominator / Int(length(ends) / step))
 }
 
 // Just the right items are ruled out, the ends are those of the rest, and every mark is exact.
@@ -239,13 +246,17 @@ spec fn Marking.is_for(self, remaining: [Entry], scales: (Scale, Scale)?) -> Boo
   @scales == (first, second)
     and @remaining == remaining
     and are_both_ends(@ends, remaining, first, second)
-    and is_least_common_multiple(@denominator, span(@ends.0), span(@ends.1))
+    and is_least_common_denominator(@denominator, @ends, remaining)
     and @entries.size == remaining.size
     and every at, entry in @entries {
       entry.index == remaining[at].index
         and is_mark(entry.first, @denominator, @ends.0, remaining[at].first)
         and is_mark(entry.second, @denominator, @ends.1, remaining[at].second)
     }
+}
+
+pub spec fn has_fitted_scale(scales: (Scale, Scale)?) -> Bool {
+  scales is some((first, second)) and (first is :fitted(_) or second is :fitted(_))
 }
 
 // It names the first scale that has equal ends.
@@ -301,6 +312,13 @@ spec fn are_both_ends(
 spec fn is_common_denominator(n: Int, ends: (Ends?, Ends?), remaining: [Entry]) -> Bool {
   is_denominator(n, ends.0, remaining.map(entry => entry.first))
     and is_denominator(n, ends.1, remaining.map(entry => entry.second))
+}
+
+spec fn is_least_common_denominator(least: Int, ends: (Ends?, Ends?), remaining: [Entry]) -> Bool {
+  opaque
+  is_common_denominator(least, ends, remaining) and every n: Int {
+    if is_common_denominator(n, ends, remaining) { least <= n }
+  }
 }
 
 spec fn is_common_multiple(n: Int, a: Int, b: Int) -> Bool {

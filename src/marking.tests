@@ -6,8 +6,9 @@ fn scored(pairs: [(Int, Int)]) -> List<Entry> {
   })
 }
 
-test "both marks are put over the least common multiple of the lengths" {
-  marking = Marking(scored([(1, 1), (4, 3)]), :stated(4, 0), :stated(0, 6))
+test "both marks are put over their least common denominator, whatever the unit" {
+  unit = each(1, 1000)
+  marking = Marking(scored([(unit, 1), (4 * unit, 3)]), :stated(4 * unit, 0), :stated(0, 6))
   expect marking.denominator == 12 and marking.entries == scored([(9, 2), (0, 6)])
   expect marking.marks().map(marks => "{marks.first} {marks.second}") == ["3/4 1/6", "0 1/2"]
 }
@@ -24,9 +25,9 @@ test "a withdrawal fits the scales again, and lists the item in input order" {
   marking = Marking(items, :fitted(:lower_is_better), :stated(1, 2)).without(1)
   expect marking.ruled_out.map(out => (out.item, out.withdrawn))
     == [(0, false), (1, true), (4, false)]
-  expect marking.ends.0 == Ends { worst: 5, best: 2 } and marking.denominator == 3
+  expect marking.ends.0 == Ends { worst: 5, best: 2 } and marking.denominator == 1
   expect marking.entries
-    == [Entry { index: 2, first: 0, second: 0 }, Entry { index: 3, first: 3, second: 3 }]
+    == [Entry { index: 2, first: 0, second: 0 }, Entry { index: 3, first: 1, second: 1 }]
 }
 
 test "a least common multiple is the first number that both lengths divide" {

@@ -1,6 +1,8 @@
 // Puts one score on a scale from worst to best.
 import ./entry { distance }
 
+part lemmas/scale
+
 // A stated scale has the ends that it's given, and rules out any score that's worse than its worst.
 // A fitted scale takes its ends from the items that remain.
 pub type Scale = stated(worst: Int, best: Int) | fitted(Direction)
@@ -51,9 +53,38 @@ pub fn length(ends: Ends?) -> u64 {
 // A score's mark, times the scale's length. The score is no worse than the worst end.
 pub fn progress(ends: Ends, score: Int) -> u64 {
   claim result <= span(ends)
-  claim if reaches_worst(ends, score) { is_mark(result, span(ends), ends, score) }
+  claim if reaches_worst(ends, score) {
+    result == gain(ends, score) and is_mark(result, span(ends), ends, score)
+  }
 
   if ends.worst == ends.best { 1 } else { min(distance(ends.worst, score), length(ends)) }
+}
+
+// The longest step that goes from worst to best and lands on every score between them. The number
+// of such steps is the marks' least common denominator, whatever unit the scores are in.
+pub fn longest_step(ends: Ends, scores: [Int]) -> u64 {
+  proved require every score in scores { reaches_worst(ends, score) }
+  claim result > 0 and is_longest_step(result, ends, scores)
+
+  var step = length(ends)
+  for score in scores { step = gcd(progress(ends, score), step) }
+  step
+}
+
+// `u64.gcd` doesn't claim that it returns a divisor, and a length may not fit in an Int.
+fn gcd(a: u64, b: u64) -> u64 {
+  require b > 0
+  claim result > 0 and is_gcd(result, a, b)
+
+  var divisor = b, rest = a % b
+  while rest > 0 {
+    invariant divisor > 0 and have_same_divisors(a, b, divisor, rest)
+    decreases rest
+
+    (divisor, rest) = (rest, divisor % rest)
+  }
+
+  divisor
 }
 
 pub fn in_lowest_terms(numerator: Int, denominator: Int) -> Mark {
@@ -106,6 +137,15 @@ pub spec fn gain(ends: Ends?, score: Int) -> Int {
 // lowest terms.
 pub spec fn is_denominator(n: Int, ends: Ends?, scores: [Int]) -> Bool {
   n > 0 and every score in scores { divides(span(ends), gain(ends, score) * n) }
+}
+
+// The steps land on best and on every score, and their number divides any common denominator.
+pub spec fn is_longest_step(step: Int, ends: Ends?, scores: [Int]) -> Bool {
+  divides(step, span(ends))
+    and (every score in scores { divides(step, gain(ends, score)) })
+    and every n: Int {
+      if is_denominator(n, ends, scores) { divides(span(ends), step * n) }
+    }
 }
 
 pub spec fn divides(divisor: Int, n: Int) -> Bool { divisor > 0 and n % divisor == 0 }

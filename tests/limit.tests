@@ -41,6 +41,7 @@ test "with no remaining items, no scales are over the limit" {
   ranking = ranked([(-1, 1)][..each(0, 1)], :stated(0, long), :stated(0, long + 1))
   expect ends(ranking) == "0 to 4294967296, 0 to 4294967297"
   expect ranking.order_at(Weight(each(0..=2), 2)).is_empty()
+  expect ranked([], lower, :stated(0, Int.min_value())).ends().0 is none
 }
 
 test "the marks' denominators can have a least common multiple of 2^63 - 1, and no more" {

@@ -389,6 +389,16 @@ test "withdrawals that move an end at the limit match the model" {
   check_withdrawals(request, [each(0..5), each(0..5)])
 }
 
+test "withdrawals of large scores match the model" (
+  pairs: [(LargeScore, LargeScore)],
+  directions: (Direction, Direction),
+  picks: [u8],
+) {
+  request = fitted_request(pairs, directions)
+  check_against_model(request)
+  check_withdrawals(request, indexes(picks, request.items.size))
+}
+
 test "withdrawals without scales match the model" (
   pairs: [(SmallScore, SmallScore)],
   a: Twelfths,

@@ -61,7 +61,7 @@ fn rank_pairs(
 }
 
 fn words_of_refusal(first: Scale, second: Scale) -> Text {
-  rank_pairs([], first, second) catch e { return "{e}" }
+  rank_pairs([(1, 1)], first, second) catch e { return "{e}" }
   panic("expected a refusal")
 }
 
@@ -91,20 +91,25 @@ fn check_too_long(items: [(Int, Int)], first: Ends, second: Ends) {
   panic("expected a refusal")
 }
 
-test "fitted scales that are over the limit are named by their ends" {
+test "fitted scales whose marks are over the limit are named by their ends" {
   long = 1 << 32
   check_too_long(
-    [(long, 0), (0, long + 1)],
+    [(long, 0), (0, long + 1), (1, 1)],
     Ends { worst: 0, best: long },
     Ends { worst: 0, best: long + 1 },
   )
 
   (low, high) = (Int.min_value(), Int.max_value())
-  check_too_long([(low, 0), (high, 1)], Ends { worst: low, best: high }, Ends { worst: 0, best: 1 })
+  check_too_long(
+    [(low, 0), (high, 1), (0, 0)],
+    Ends { worst: low, best: high },
+    Ends { worst: 0, best: 1 },
+  )
 }
 
-test "a stated scale that's over the limit is refused even with no items" {
-  expect words_of_refusal(:fitted(:lower_is_better), :stated(0, Int.min_value()))
-    == "the lengths of a scale with no ends and a scale from 0 to -9223372036854775808 "
-      + "have a least common multiple above 2^63 - 1"
+test "a refusal over the limit gives the ends and the limit, and suggests rounding" {
+  expect words_of_refusal(:stated(0, 4294967296), :stated(0, 4294967297))
+    == "the marks on a scale from 0 to 4294967296 and a scale from 0 to 4294967297 "
+      + "have denominators with a least common multiple above 2^63 - 1, "
+      + "so try rounding the scores to a larger unit"
 }

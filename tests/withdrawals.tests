@@ -107,10 +107,10 @@ test "withdrawing the item at a fitted end moves that end, and can reorder the o
   expect ranking.withdraw(1).withdraw(2).withdraw(3).ends() is (none, none)
 }
 
-test "a withdrawal is refused if the new ends are over the limit" {
+test "a withdrawal is refused if the new marks are over the limit" {
   long = 1 << 32
-  original = ranked([(0, 0), (long, long - 1), (long, long)], higher, higher)
-  expect original.withdraw(1).withdraw(2).order_at(Weight.one()) == [0]
+  original = ranked([(0, 0), (long, long - 1), (long, long), (1, 1)], higher, higher)
+  expect original.withdraw(1).withdraw(2).order_at(Weight.one()) == [3, 0]
   _ = original.withdraw(2) catch ScalesTooLong(refusal) {
     expect refusal.first == Ends { worst: 0, best: long }
     expect refusal.second == Ends { worst: 0, best: long - 1 }

@@ -140,3 +140,8 @@ pub proof fn markings_agree(a: Marking, b: Marking, remaining: [Entry], scales: 
     prove a.denominator == b.denominator
   }
 }
+
+proof fn fewer_marks_keep_denominator(n: Int, ends: (Ends?, Ends?), all: [Entry], fewer: [Entry]) {
+  require is_least_common_denominator(n, ends, all), every entry in fewer { all.has(entry) }
+  claim is_common_denominator(n, ends, fewer)
+}

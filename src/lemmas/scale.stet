@@ -1,0 +1,72 @@
+part of scale
+
+spec fn is_gcd(divisor: Int, a: Int, b: Int) -> Bool { have_same_divisors(a, b, divisor, 0) }
+
+spec fn have_same_divisors(a: Int, b: Int, x: Int, y: Int) -> Bool {
+  every d: u64 {
+    (divides(d, a) and divides(d, b)) == (divides(d, x) and divides(d, y))
+  }
+}
+
+// The marks can be written over just the multiples of the number of steps.
+pub proof fn steps_give_denominators(step: Int, ends: Ends?, scores: [Int]) {
+  require is_longest_step(step, ends, scores)
+  claim span(ends) / step > 0
+  claim every n: Int {
+    is_denominator(n, ends, scores) == (span(ends) / step <= n and divides(span(ends) / step, n))
+  } by {
+    steps_give_denominator(step, ends, scores, n)
+  }
+}
+
+proof fn steps_give_denominator(step: Int, ends: Ends?, scores: [Int], n: Int) {
+  require is_longest_step(step, ends, scores), n <= Int.max_value()
+
+  spec count = span(ends) / step
+  claim is_denominator(n, ends, scores) == (count <= n and divides(count, n))
+
+  prove count > 0 and span(ends) == step * count
+  if is_denominator(n, ends, scores) { factor_cancels(step, count, n) }
+  if count <= n and divides(count, n) {
+    prove every score in scores { divides(span(ends), gain(ends, score) * n) } by {
+      divisors_multiply(step, gain(ends, score), count, n)
+    }
+  }
+}
+
+proof fn factor_cancels(factor: Int, a: Int, b: Int) {
+  require factor > 0, a > 0, b > 0, divides(factor * a, factor * b)
+  claim divides(a, b) and a <= b
+
+  prove b == factor * b / (factor * a) * a
+}
+
+proof fn divisors_multiply(a: Int, x: Int, b: Int, y: Int) {
+  require divides(a, x), divides(b, y)
+  claim divides(a * b, x * y)
+
+  prove x * y == (x / a * (y / b)) * (a * b)
+}
+
+// Counting in steps, and then over a multiple of their number, leaves a mark as it is.
+pub proof fn steps_keep_mark(ends: Ends, score: Int, gained: Int, step: Int, denominator: Int) {
+  require is_mark(gained, span(ends), ends, score), denominator > 0
+  require divides(step, gained), divides(step, span(ends)), divides(span(ends) / step, denominator)
+  claim is_mark(gained / step * (denominator / (span(ends) / step)), denominator, ends, score)
+
+  count = span(ends) / step
+  mark_is_in_proportion(ends, score, gained / step, count, step)
+  mark_is_in_proportion(ends, score, gained / step, count, denominator / count)
+}
+
+proof fn mark_is_in_proportion(
+  ends: Ends,
+  score: Int,
+  numerator: Int,
+  denominator: Int,
+  factor: Int,
+) {
+  require factor > 0
+  claim is_mark(numerator * factor, denominator * factor, ends, score)
+    == is_mark(numerator, denominator, ends, score)
+}
