@@ -1,4 +1,5 @@
 import rankdial { Ends, OutsideRange, Ranking, RuledOut, ScalesTooLong, UnknownItem, Weight }
+import ./limit { ends }
 import ./scales { crossings, higher, leaders, lower, marks, offers, ranked, top }
 
 fn on_stated_scales() -> Ranking {
@@ -118,4 +119,21 @@ test "a withdrawal is refused if the new marks are over the limit" {
   }
 
   panic("expected a refusal")
+}
+
+fn with_two_outliers() -> Ranking {
+  ranked([(0, 0), (1, 2), (5000000000, 4999999999), (4999999999, 5000000000)], lower, higher)
+}
+
+test "two offers that are each refused alone can be withdrawn together" {
+  original = with_two_outliers()
+  expect original.withdraw(3) fails ScalesTooLong { .. }
+  expect original.withdraw(2) fails ScalesTooLong {
+    first: some(Ends { worst: 4999999999, best: 0 }),
+    second: some(Ends { worst: 0, best: 5000000000 }),
+  }
+
+  ranking = original.withdraw(2).withdraw(3)
+  expect ends(ranking) == "1 to 0, 0 to 2"
+  expect leaders(ranking) == ["0 [0, 1/2]", "1 (1/2, 1]"]
 }
