@@ -399,6 +399,27 @@ test "withdrawals of large scores match the model" (
   check_withdrawals(request, indexes(picks, request.items.size))
 }
 
+const far_end = 5_000_000_000
+
+fn near_an_end(score: SmallScore) -> Int {
+  if score < 0 { far_end + 1 + score } else { score }
+}
+
+// Both scales start with one length. As items go, the marks move in and out of the limit.
+test "only the items that finally remain are held to the limit" (
+  pairs: [(SmallScore, SmallScore)],
+  picks: [u8],
+) {
+  drawn = pairs.first_items(4).map(((first, second)) => (near_an_end(first), near_an_end(second)))
+  items = model.scores([(far_end, far_end)] + drawn + [(0, 0)])
+  check_against_model(Request {
+    items,
+    first: :fitted(:lower_is_better),
+    second: :fitted(:higher_is_better),
+    withdrawn: indexes(picks, items.size),
+  })
+}
+
 test "withdrawals without scales match the model" (
   pairs: [(SmallScore, SmallScore)],
   a: Twelfths,
