@@ -25,12 +25,13 @@ Rules 1 to 6 are about the items that aren't ruled out. With scales, their exact
 17. Every answer names an item by its index in my whole list, whatever I've withdrawn.
 18. Changing a score's unit or its zero, along with any stated ends, changes no mark, order, crossing or range, nor whether I'm refused.
 19. Adding an item that's ruled out changes nothing about the others but their indexes.
-20. The ranking that I end with doesn't depend on the order in which I withdrew the items, and withdrawing one a second time changes nothing.
+20. The ranking that I end with doesn't depend on the order in which I withdrew the items, nor on whether they went at once or one by one. Withdrawing one a second time changes nothing.
 21. A withdrawal gives me a new ranking over the same range, and calls no score function. The ranking that I started from keeps its answers.
+22. If I withdraw several items at once, only those that finally remain are held to the limit, and they're ranked just once.
 
 ## Other rules
 - A range of a single weight is allowed, and so is a list with no items.
 - Nobody is among the top 0, and every remaining item is among the top n if no more than n remain.
 - With scales, a backward range is refused first, then a stated scale with equal ends (the first score's before the second's), and then marks that are over the limit.
 - An item that a score has ruled out may be withdrawn too, and so may the last remaining item.
-- Withdrawing an index that isn't in my list, even a negative one, is refused with that index and the number of items in the whole list.
+- Withdrawing an index that isn't in my list, even a negative one, is refused with that index and the number of items in the whole list. Of several such indexes, the first that I gave is refused, before the limit is checked.

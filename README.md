@@ -60,6 +60,7 @@ Answers name each item by its index in your whole list, even if some are ruled o
 | `rank(items, first, second, from, to)` | A `Ranking` for the weights from `from` to `to`, including both. They default to 0 and 1. It fails with `BackwardRange` if `to` is below `from`. |
 | `rank_on_scales(items, first, first_scale, second, second_scale, from, to)` | The same, but blending each item's marks on two `Scale`s. See Scales, below. |
 | `ranking.withdraw(item)` | A new `Ranking` over the same range, with the item at that index ruled out. See Withdrawals, below. |
+| `ranking.withdraw_all(items)` | The same for a list of indexes, at about the cost of one withdrawal. |
 | `ranking.order_at(weight)` | The items that aren't ruled out, best first. It fails with `OutsideRange` if the weight isn't within `ranking.bounds()`. |
 | `ranking.crossings()` | One `Crossing` for each weight at which items with different scores tie, even at an end of the range. Each of its `ties` has the `place` where it starts (0 is the top), and its items' order `before` and `after`. |
 | `ranking.top_ranges(count)` | For each item, the list of `Range`s in which it's among the best `count`, which is a `Size` (0 to 2^56). A range has `from`, `to`, `includes_from`, `includes_to` and `has(weight)`. |
@@ -89,11 +90,13 @@ Take both marks of every remaining item, in lowest terms. They're over the limit
 ## Withdrawals
 `withdraw` works with scales or without, and calls no score function. You can withdraw more items from the ranking that it returns, down to the last one.
 
+To withdraw several items, use `withdraw_all([3, 0])`. The list may be empty, be in any order, repeat an index, or name items that are already ruled out. It gives the same answers as withdrawing them one by one, in any order that isn't refused.
+
 A withdrawn item counts as ruled out, so it has no marks, and **fitted scales are fitted again to the items that remain**. An item that a score has already ruled out can be withdrawn too, and is listed once with all of its reasons. Withdrawing an item a second time changes nothing, and the ranking that you end with doesn't depend on the order of your withdrawals.
 
-`withdraw` fails with:
-- `UnknownItem`, with the `index` and the `item_count` of your whole list, if the index isn't in that list.
-- `ScalesTooLong`, with the new ends, if a fitted end moves so that the marks are over the limit. Marks of 1/2^32 and 1/2^32 fit, for example, but 1/2^32 and 1/(2^32 - 1) don't. Each withdrawal is checked on its own, so one order of withdrawals can be refused partway where another isn't.
+Both fail with the first of these that applies:
+- `UnknownItem`, with the `index` and the `item_count` of your whole list, if an index isn't in that list. `withdraw_all` names the first such that you gave it.
+- `ScalesTooLong`, with the new ends, if a fitted end moves so that the marks are over the limit. Marks of 1/2^32 and 1/2^32 fit, for example, but 1/2^32 and 1/(2^32 - 1) don't. Each call is checked on its own, so one order of single withdrawals can be refused partway where another isn't. `withdraw_all` only checks the items that finally remain.
 
 ## Cost
 `rank` sorts once, and then goes from one meeting of neighbors to the next, reversing all the items that meet at a point in one step. So its time and memory grow with the total size of the ties in the range. With unrelated scores, a quarter of n² pairs cross between 0 and 1, so narrow the range if you have many thousands of such items. bench/main.stet measured these, over the whole dial:
@@ -109,7 +112,7 @@ The second ranking takes about 230 MB, or 1.1 GB with its list of crossings.
 
 Scales add a few passes over the items, and two records for each. A million items, half of them ruled out, with 73 crossings among the rest, take 0.2 s to rank and 0.1 s for `marks`.
 
-Each withdrawal ranks the remaining items again, so it usually takes about as much time and memory as the first ranking did. It can take far more if a fitted end moves, and brings many crossings into a narrow range. Among 20,000 unrelated items that took 0.1 s to rank from 1/4 to 3/4, withdrawing one outlier took 27 s and 2.2 GB.
+Each call of `withdraw` or `withdraw_all` ranks the remaining items once, so it usually takes about as much time and memory as the first ranking did. It can take far more if a fitted end moves, and brings many crossings into a narrow range. Among 20,000 unrelated items that took 0.1 s to rank from 1/4 to 3/4, withdrawing one outlier took 27 s and 2.2 GB.
 
 Identical items aren't merged, so a group of them is paid for each time that it's passed, however few crossings there are. The last ranking takes 300 MB, and one with four times the items takes 4.7 GB. A million items with scores from 0 to 100 take about 40 s and 8.5 GB. If your scores repeat that much, rank one item for each pair of scores, which there takes under 4 s and 0.5 GB. Places and counts are then of those pairs. With scales, it's repeated marks that count.
 

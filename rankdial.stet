@@ -10,7 +10,7 @@ must not panic
 must terminate
 
 import ./src/entry { entry_of, has_item, position_of }
-import ./src/marking { Marking, remaining_of, ruled_out_of }
+import ./src/marking { Marking, remaining_of, ruled_out_of, verdicts_on }
 import ./src/scale { has_equal_ends }
 import ./src/ties
 import ./src/timeline { Timeline }
@@ -191,19 +191,69 @@ pub fn Ranking.withdraw(self, item: Int) -> Ranking fails UnknownItem | ScalesTo
     identical(result.bounds(), @bounds()) and result.withdrawn() == withdrawn
   }
 
-  item_count = @item_count()
-  if item < 0 or item >= item_count { fail UnknownItem { index: item, item_count } }
+  @withdraw_all([item])
+}
 
-  proof marking.withdrawal_moves_one_item(@scored, @scales(), @withdrawals, item)
+// Like `withdraw`, for a list of items in any order, which may repeat. Only the items that finally
+// remain are held to the limit, and they're ranked once.
+pub fn Ranking.withdraw_all(self, items: [Int]) -> Ranking fails UnknownItem | ScalesTooLong {
+  spec withdrawn = @withdrawn() + items
+  spec unknown = items.first_where(item => not (0 <= item < @entries().size))
+
+  claim (fails UnknownItem) == (unknown is not none)
+  claim if fails UnknownItem(refusal) {
+    refusal.index == unknown and refusal.item_count == @entries().size
+  }
+
+  claim if fails ScalesTooLong(refusal) {
+    (any item in items { has_item(@ranked(), item) })
+      and marking.has_fitted_scale(@scales())
+      and @scales() is some((first, second))
+      and refusal.is_for(remaining_of(@entries(), @scales(), withdrawn), first, second)
+  }
+
+  claim if succeeds {
+    result.entries() == @entries() and result.scales() == @scales()
+  }
+
+  claim if succeeds {
+    identical(result.bounds(), @bounds()) and result.withdrawn() == withdrawn
+  }
+
+  leaving = select(items, @item_count())
+  proof marking.withdrawal_moves_items(@scored, @scales(), @withdrawals, items, leaving)
   proof marking.every_item_is_in_one_list(@scored, @scales(), withdrawn)
-  marked = @marking.without(item)
+  marked = @marking.without(leaving, proof_only(verdicts_on(@scored, @scales(), @withdrawals)))
   timeline = if marked.scales is none {
-    @timeline.without(item)
+    @timeline.without(leaving)
   } else {
     Timeline(marked.entries, @timeline.from, @timeline.to)
   }
 
   Ranking { scored: @scored, withdrawals: proof_only(withdrawn), timeline, marking: marked }
+}
+
+// Returns, at each item's index, whether it's one of these.
+fn select(items: [Int], item_count: Size) -> List<Bool> fails UnknownItem {
+  spec unknown = items.first_where(item => not (0 <= item < item_count))
+
+  claim fails == (unknown is not none)
+  claim if fails UnknownItem(refusal) {
+    refusal.index == unknown and refusal.item_count == item_count
+  }
+
+  claim if succeeds {
+    result.size == item_count
+      and every item, is_selected in result { is_selected == items.has(item) }
+  }
+
+  var selected = List.filled(item_count, false)
+  for item in items {
+    if item < 0 or item >= item_count { fail UnknownItem { index: item, item_count } }
+    selected[item] = true
+  }
+
+  selected
 }
 
 // The number of items in the whole list.

@@ -1,6 +1,6 @@
 // Rules out the items that miss a stated worst or are withdrawn, and turns the others' scores into
 // marks.
-import ./entry { Entry, has_item, is_numbered }
+import ./entry { Entry, is_numbered, leave_out, staying }
 import ./scale {
   Ends, Mark, Scale, are_ends, divides, find_ends, gain, has_equal_ends, in_lowest_terms,
   is_denominator, is_fraction, is_mark, length, longest_step, misses, progress, reaches_worst,
@@ -89,12 +89,16 @@ pub fn Marking.new(scored: [Entry], first: Scale, second: Scale) -> Marking
   put_on_scales(remaining, ruled_out, first, second)
 }
 
-// Rules an item out as withdrawn, and marks the rest again. If a fitted end moves, the new marks
-// may be over the limit.
-pub fn Marking.without(self, item: Size) -> Marking fails ScalesTooLong {
-  spec others = @remaining.filter(entry => entry.index != item)
+// Rules out the items that are leaving, and marks the rest again. If a fitted end moves, the new
+// marks may be over the limit.
+pub fn Marking.without(self, leaving: [Bool], verdicts: ProofOnly<List<RuledOut>>) -> Marking
+    fails ScalesTooLong {
+  proved require verdicts.size == leaving.size and lists_reasons(@ruled_out, verdicts)
+  proved require every entry in @entries { entry.index < leaving.size }
+
+  spec others = staying(@remaining, leaving)
   claim if succeeds {
-    result.scales == @scales and result.ruled_out == listed_with(@ruled_out, item)
+    result.scales == @scales and result.ruled_out == listed_after(verdicts, leaving)
   }
 
   claim if succeeds { result.is_for(others, @scales) }
@@ -102,26 +106,44 @@ pub fn Marking.without(self, item: Size) -> Marking fails ScalesTooLong {
     @scales is some((first, second)) and refusal.is_for(others, first, second)
   }
 
-  claim if fails { has_item(@entries, item) and has_fitted_scale(@scales) }
-
-  prove if @scales is not none and not has_item(@entries, item) { others == @remaining } by {
-    filter_all(@remaining, entry => entry.index != item)
+  claim if fails {
+    has_fitted_scale(@scales) and any entry in @entries { leaving[entry.index] }
   }
 
-  ruled_out = with_withdrawal(@ruled_out, item)
+  ruled_out = with_withdrawals(@ruled_out, leaving, verdicts)
   (first, second) = @scales else return Marking { ..Marking.empty(), ruled_out }
+  prove if (every entry in @entries { not leaving[entry.index] }) { others == @remaining } by {
+    filter_all(@remaining, entry => leaving.get(entry.index) == false)
+  }
+
   proof fewer_marks_keep_denominator(@denominator, @ends, @remaining, others)
-  put_on_scales(@remaining.filter(entry => entry.index != item), ruled_out, first, second)
+  put_on_scales(leave_out(@remaining, leaving), ruled_out, first, second)
 }
 
-fn with_withdrawal(ruled_out: [RuledOut], item: Size) -> List<RuledOut> {
-  claim result == listed_with(ruled_out, item)
+// Merges the leaving items into the list, where each keeps any reasons that it had.
+fn with_withdrawals(
+  ruled_out: [RuledOut],
+  leaving: [Bool],
+  verdicts: ProofOnly<List<RuledOut>>,
+) -> List<RuledOut> {
+  proved require verdicts.size == leaving.size and lists_reasons(ruled_out, verdicts)
+  claim result == listed_after(verdicts, leaving)
 
-  reasons = ruled_out.first_where(out => out.item == item)
-    else RuledOut { item, by_first: false, by_second: false }
-  ruled_out.filter(out => out.item < item)
-    + [RuledOut { ..reasons, withdrawn: true }]
-    + ruled_out.filter(out => out.item > item)
+  var listed = List<RuledOut>(), next: Size = 0
+  for item, is_leaving in leaving {
+    invariant listed == listed_after(verdicts[..item], leaving)
+    invariant next == verdicts[..item].filter(has_reason).size
+
+    proof listed_in_turn(ruled_out, verdicts, item)
+    if ruled_out.get(next) is some(out) and out.item == item {
+      listed.push(RuledOut { ..out, withdrawn: out.withdrawn or is_leaving })
+      next += 1
+    } else if is_leaving {
+      listed.push(RuledOut { item, by_first: false, by_second: false, withdrawn: true })
+    }
+  }
+
+  listed
 }
 
 fn put_on_scales(
@@ -283,7 +305,11 @@ pub spec fn remaining_of(scored: [Entry], scales: (Scale, Scale)?, withdrawn: [I
 }
 
 pub spec fn ruled_out_of(scored: [Entry], scales: (Scale, Scale)?, withdrawn: [Int]) -> [RuledOut] {
-  scored.map(entry => verdict_on(entry, scales, withdrawn)).filter(verdict => has_reason(verdict))
+  verdicts_on(scored, scales, withdrawn).filter(has_reason)
+}
+
+pub spec fn verdicts_on(scored: [Entry], scales: (Scale, Scale)?, withdrawn: [Int]) -> [RuledOut] {
+  scored.map(entry => verdict_on(entry, scales, withdrawn))
 }
 
 spec fn verdict_on(entry: Entry, scales: (Scale, Scale)?, withdrawn: [Int]) -> RuledOut {

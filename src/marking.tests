@@ -22,7 +22,9 @@ test "an item that one score rules out doesn't move the other's ends" {
 
 test "a withdrawal fits the scales again, and lists the item in input order" {
   items = scored([(99, 0), (9, 2), (5, 1), (2, 2), (99, 0)])
-  marking = Marking(items, :fitted(:lower_is_better), :stated(1, 2)).without(1)
+  original = Marking(items, :fitted(:lower_is_better), :stated(1, 2))
+  leaving = [false, true, false, false, false]
+  marking = original.without(leaving, proof_only(verdicts_on(items, original.scales, [])))
   expect marking.ruled_out.map(out => (out.item, out.withdrawn))
     == [(0, false), (1, true), (4, false)]
   expect marking.ends.0 == Ends { worst: 5, best: 2 } and marking.denominator == 1

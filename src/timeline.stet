@@ -1,5 +1,5 @@
 // Remembers a sweep, and recovers the order at any weight from it.
-import ./entry { Entry, is_numbered }
+import ./entry { Entry, is_numbered, leave_out, staying }
 import ./sweep {
   Turn, is_next_turn, is_ranked, is_sweep, is_turned_above, reached, replayed, turned_places,
 }
@@ -58,12 +58,14 @@ pub fn Timeline.new(take entries: List<Entry>, from: Weight, to: Weight) -> Time
   Timeline { from, to, first_order: entries, turns, snapshots, input: proof_only(input) }
 }
 
-// Sweeps the same range again, with one item left out.
-pub fn Timeline.without(self, item: Size) -> Timeline {
-  spec others = @input.filter(entry => entry.index != item)
+// Sweeps the same range again, without the items that are leaving.
+pub fn Timeline.without(self, leaving: [Bool]) -> Timeline {
+  proved require every entry in @input { entry.index < leaving.size }
+  spec others = staying(@input, leaving)
   claim result.input == others and identical(result.from, @from) and identical(result.to, @to)
 
-  swept = Timeline(@first_order.filter(entry => entry.index != item), @from, @to)
+  proof permutation_filter(@first_order, @input, entry => leaving.get(entry.index) == false)
+  swept = Timeline(leave_out(@first_order, leaving), @from, @to)
   Timeline { ..swept, input: proof_only(others) }
 }
 

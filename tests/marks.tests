@@ -23,6 +23,7 @@ data Request {
   from: Fraction = model.zero,
   to: Fraction = model.one,
   withdrawn: List<Size> = [],
+  is_at_once: Bool = false,
 }
 
 fn Request.real_ranking(self) -> Ranking {
@@ -36,7 +37,7 @@ fn Request.real_ranking(self) -> Ranking {
     from,
     to,
   )
-  withdraw_each(ranking, @withdrawn)
+  if @is_at_once { ranking.withdraw_all(@withdrawn) } else { withdraw_each(ranking, @withdrawn) }
 }
 
 fn withdraw_each(take ranking: Ranking, items: [Size]) -> Ranking {
@@ -417,6 +418,7 @@ test "only the items that finally remain are held to the limit" (
     first: :fitted(:lower_is_better),
     second: :fitted(:higher_is_better),
     withdrawn: indexes(picks, items.size),
+    is_at_once: true,
   })
 }
 

@@ -29,7 +29,7 @@ pub fn top(ranking: Ranking, count: Size) -> List<Text> {
   ranking.top_ranges(count).map(ranges => ranges.map(range => "{range}").join(" "))
 }
 
-fn check_four_offers(ranking: Ranking) {
+pub fn check_four_offers(ranking: Ranking) {
   expect ranking.ruled_out().is_empty()
   expect marks(ranking) == ["0: 1 0", "1: 4/5 3/5", "2: 0 1", "3: 1/2 1/2"]
   expect crossings(ranking) == [

@@ -1,6 +1,6 @@
 import rankdial { Ends, OutsideRange, Ranking, RuledOut, ScalesTooLong, UnknownItem, Weight }
 import ./limit { ends }
-import ./scales { crossings, higher, leaders, lower, marks, offers, ranked, top }
+import ./scales { check_four_offers, crossings, higher, leaders, lower, marks, offers, ranked, top }
 
 fn on_stated_scales() -> Ranking {
   ranked(offers, :stated(worst: 1500000, best: 1000000), :stated(worst: 40, best: 90))
@@ -133,7 +133,46 @@ test "two offers that are each refused alone can be withdrawn together" {
     second: some(Ends { worst: 0, best: 5000000000 }),
   }
 
-  ranking = original.withdraw(2).withdraw(3)
+  ranking = original.withdraw_all([2, 3])
   expect ends(ranking) == "1 to 0, 0 to 2"
   expect leaders(ranking) == ["0 [0, 1/2]", "1 (1/2, 1]"]
+}
+
+test "the first unknown index in a list is refused, before the limit is checked" {
+  original = with_two_outliers()
+  expect original.withdraw_all([2, 9, -1]) fails UnknownItem { index: 9, item_count: 4 }
+  expect original.withdraw_all([2, -1, 9]) fails UnknownItem { index: -1, item_count: 4 }
+}
+
+test "withdrawing an empty list changes no answer" {
+  original = ranked(offers, lower, higher)
+  ranking = original.withdraw_all([])
+  expect ranking.ends() == original.ends() and top(ranking, 2) == top(original, 2)
+  check_four_offers(ranking)
+}
+
+test "a list may be in any order, repeat an index, and name items that are ruled out" {
+  var first_calls = 0, second_calls = 0
+  original = rankdial.rank_on_scales(
+    offers,
+    offer => {
+      first_calls += 1
+      offer.0
+    },
+    lower,
+    offer => {
+      second_calls += 1
+      offer.1
+    },
+    higher,
+  )
+  ranking = original.withdraw_all([3, 0, 3])
+  expect ranking.ruled_out() == [only_withdrawn(0), only_withdrawn(3)]
+  expect ends(ranking) == "1500000 to 1100000, 70 to 90"
+  expect leaders(ranking) == ["1 [0, 1/2]", "2 (1/2, 1]"]
+
+  emptied = ranking.withdraw_all([2, 0, 1])
+  expect emptied.order_at(Weight(each(0..=2), 2)).is_empty() and emptied.ends() is (none, none)
+  check_four_offers(original)
+  expect first_calls == 4 and second_calls == 4
 }

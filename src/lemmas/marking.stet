@@ -28,81 +28,46 @@ spec fn are_screened(remaining: [Entry], first: Scale, second: Scale) -> Bool {
   }
 }
 
-// The list with this item in its place, as withdrawn, and with any reasons that it had before.
-spec fn listed_with(ruled_out: [RuledOut], item: Size) -> [RuledOut] {
-  reasons = ruled_out.first_where(out => out.item == item)
-    else RuledOut { item, by_first: false, by_second: false }
-  ruled_out.filter(out => out.item < item)
-    + [RuledOut { ..reasons, withdrawn: true }]
-    + ruled_out.filter(out => out.item > item)
+// There's a verdict at each item's index, and the list has those with a reason.
+spec fn lists_reasons(ruled_out: [RuledOut], verdicts: [RuledOut]) -> Bool {
+  ruled_out == verdicts.filter(has_reason)
+    and every item, verdict in verdicts { verdict.item == item }
 }
 
-// Moving one item from one list to the other gives what screening all the items again would.
-pub proof fn withdrawal_moves_one_item(
+// The verdicts that have a reason, once the leaving items are withdrawn.
+spec fn listed_after(verdicts: [RuledOut], leaving: [Bool]) -> [RuledOut] {
+  verdicts
+    .map(each => RuledOut { ..each, withdrawn: each.withdrawn or leaving.get(each.item) == true })
+    .filter(has_reason)
+}
+
+proof fn listed_in_turn(ruled_out: [RuledOut], verdicts: [RuledOut], item: Size) {
+  require item < verdicts.size, lists_reasons(ruled_out, verdicts)
+
+  spec next = ruled_out.get(verdicts[..item].filter(has_reason).size)
+  claim if has_reason(verdicts[item]) { next == verdicts[item] } else { next?.item != item }
+
+  filter_join(verdicts[..item], verdicts[item..], has_reason)
+  filter_join([verdicts[item]], verdicts[item + 1..], has_reason)
+}
+
+// Moving the leaving items from one list to the other gives what screening them all again would.
+pub proof fn withdrawal_moves_items(
   scored: [Entry],
   scales: (Scale, Scale)?,
   earlier: [Int],
-  item: Size,
+  items: [Int],
+  leaving: [Bool],
 ) {
-  require item < scored.size, every index, entry in scored { entry.index == index }
+  require every entry in scored { leaving.get(entry.index) == items.has(entry.index) }
 
-  spec all = earlier + [item]
-  claim remaining_of(scored, scales, all)
-    == remaining_of(scored, scales, earlier).filter(entry => entry.index != item)
+  spec all = earlier + items
+  claim remaining_of(scored, scales, all) == staying(remaining_of(scored, scales, earlier), leaving)
   claim ruled_out_of(scored, scales, all)
-    == listed_with(ruled_out_of(scored, scales, earlier), item)
-
-  one_fewer_remains(scored, scales, earlier, item)
-  one_more_is_listed(scored, scales, earlier, item)
-}
-
-proof fn one_fewer_remains(scored: [Entry], scales: (Scale, Scale)?, earlier: [Int], item: Size) {
-  claim remaining_of(scored, scales, earlier + [item])
-    == remaining_of(scored, scales, earlier).filter(entry => entry.index != item)
+    == listed_after(verdicts_on(scored, scales, earlier), leaving)
 
   if scored.size > 0 {
-    one_fewer_remains(scored[..scored.size - 1], scales, earlier, item)
-  }
-}
-
-proof fn one_more_is_listed(scored: [Entry], scales: (Scale, Scale)?, earlier: [Int], item: Size) {
-  require every index, entry in scored { entry.index == index }
-
-  spec listed = ruled_out_of(scored, scales, earlier)
-  claim every out in listed { out.item < scored.size }
-  claim ruled_out_of(scored, scales, earlier + [item])
-    == if item < scored.size { listed_with(listed, item) } else { listed }
-
-  if scored.last() is some(last) {
-    rest = scored[..scored.size - 1]
-    one_more_is_listed(rest, scales, earlier, item)
-    last_is_listed_last(scored, scales, earlier + [item])
-    listing_at_end(ruled_out_of(rest, scales, earlier), verdict_on(last, scales, earlier), item)
-  }
-}
-
-proof fn last_is_listed_last(scored: [Entry], scales: (Scale, Scale)?, withdrawn: [Int]) {
-  require scored.size > 0
-
-  spec verdict = verdict_on(scored[scored.size - 1], scales, withdrawn)
-  spec rest = ruled_out_of(scored[..scored.size - 1], scales, withdrawn)
-  claim ruled_out_of(scored, scales, withdrawn)
-    == if has_reason(verdict) { rest + [verdict] } else { rest }
-}
-
-proof fn listing_at_end(listed: [RuledOut], last: RuledOut, item: Size) {
-  require every out in listed { out.item < last.item }
-  claim if item < last.item {
-    listed_with(listed + [last], item) == listed_with(listed, item) + [last]
-  }
-
-  claim if item == last.item {
-    listed_with(listed + [last], item) == listed + [RuledOut { ..last, withdrawn: true }]
-  }
-
-  claim if item == last.item {
-    listed_with(listed, item)
-      == listed + [RuledOut { item, by_first: false, by_second: false, withdrawn: true }]
+    withdrawal_moves_items(scored[..scored.size - 1], scales, earlier, items, leaving)
   }
 }
 
