@@ -12,6 +12,12 @@ fn time_withdrawal(ranking: Ranking, item: Int) {
   timed("ruled out after a withdrawal", () => {
     ranking.withdraw(item).ruled_out().size catch e { panic("{e}") }
   })
+
+  timed("ruled out after 100 at once", () => {
+    ranking.withdraw_all(List.filled_by(100, n => item - n)).ruled_out().size catch e {
+      panic("{e}")
+    }
+  })
 }
 
 fn measure(title: Str, items: [(Int, Int)]) {

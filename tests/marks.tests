@@ -360,8 +360,12 @@ fn indexes(picks: [u8], size: Size) -> List<Size> {
   if size == 0 { [] } else { picks.first_items(5).map(pick => Size(Int(pick) % size)) }
 }
 
-// Checks the ranking after each withdrawal, up to and including the first refusal.
+// Checks the ranking with the items withdrawn at once, and then after each single withdrawal, up to
+// and including the first refusal.
 fn check_withdrawals(take request: Request, items: [Size]) {
+  _ = request.real_ranking() catch _ { return }
+  check_against_model(Request { ..request, withdrawn: items, is_at_once: true })
+
   for item in items {
     _ = request.real_ranking() catch _ { return }
     request.withdrawn.push(item)
@@ -443,12 +447,14 @@ test "withdrawals without scales match the model" (
     }
   }
 
-  ranking = withdraw_each(model.real_ranking(items, from, to), withdrawn)
-  expect ranking.ruled_out() == ruled_out
-  check_answers(ranking, items.size, from, to, remaining, 1)
+  original = model.real_ranking(items, from, to)
+  for ranking in [withdraw_each(original, withdrawn), original.withdraw_all(withdrawn)] {
+    expect ranking.ruled_out() == ruled_out
+    check_answers(ranking, items.size, from, to, remaining, 1)
+  }
 }
 
-test "withdrawing the same items in another order, and then again, changes no answer" (
+test "withdrawing the same items in another order, again, or at once changes no answer" (
   pairs: [(SmallScore, SmallScore)],
   first: SmallScale,
   second: SmallScale,
@@ -459,8 +465,14 @@ test "withdrawing the same items in another order, and then again, changes no an
   on_scales = request.real_ranking() catch EqualEnds(_) { return }
   for original in [on_scales, model.real_ranking(request.items)] {
     ranking = withdraw_each(original, withdrawn)
-    other = withdraw_each(original, withdrawn.reversed() + withdrawn)
-    expect other.ends() == ranking.ends() and other.ruled_out() == ranking.ruled_out()
-    check_alike(ranking, other, item => item)
+    mixed = withdrawn.reversed() + withdrawn
+    for other in [
+      withdraw_each(original, mixed),
+      original.withdraw_all(mixed),
+      ranking.withdraw_all(mixed),
+    ] {
+      expect other.ends() == ranking.ends() and other.ruled_out() == ranking.ruled_out()
+      check_alike(ranking, other, item => item)
+    }
   }
 }
