@@ -141,14 +141,15 @@ These hold for all scores, scales and weights.
 - Converting a score and its scale's ends to another unit, or another zero, leaves its mark alone.
 
 **Withdrawals**
-- After any withdrawals, with scales or without, all that's above holds of the items that remain, over the same range and under the same indexes. With a fitted scale, that's by their new marks, so their order can change.
+- After any withdrawals, one by one or at once, with scales or without, all that's above holds of the items that remain, over the same range and under the same indexes. With a fitted scale, that's by their new marks, so their order can change.
 - A withdrawn item is in no order, tie, range or list of leaders, and has no marks.
-- As long as no withdrawal is refused, their order and any repeats make no difference to the ruled-out list, the ends, or the scores or marks that are blended.
+- As long as no withdrawal is refused, their order and any repeats make no difference to the ruled-out list, the ends, or the scores or marks that are blended. Nor does making them at once, which is never refused if some order of them isn't.
 
 **Refusals**
 - `rank` refuses just a backward range, `order_at` just a weight outside the range, `Weight` just a fraction that isn't from 0 to 1 with a positive denominator, and `Weight.from_parts` just two zeros. Each refusal holds the values that were given.
 - `rank_on_scales` refuses just a backward range, a stated scale with equal ends, and marks over the limit, in that order. It names the right weights, number or ends.
 - `withdraw` refuses just an index outside your list, and new marks that are over the limit. It names the right numbers or ends. An item in your list is only refused if it still remains and a scale is fitted.
+- `withdraw_all` refuses just the first index that's outside your list, or else the marks that finally remain, if they're over the limit. It names the right numbers or ends.
 
 **Ending and memory**
 - Every call ends, and none panics.
@@ -165,11 +166,11 @@ proved.stet, proved_scales.stet and proved_withdrawals.stet state the main ones 
 ## What's only tested
 - That `Weight.zero()` is 0 and `Weight.one()` is 1, and that a range defaults to the whole dial.
 - That two whole rankings on scales agree when a unit or a zero is changed, or a ruled-out item is added, and that a request is refused alike in any unit. Each ranking and refusal is proved right on its own.
-- That two orders of withdrawal give equal lists of orders, crossings, ranges and marks. Each list is proved right on its own, for the same scores or marks.
+- That withdrawing in another order, or at once, gives equal lists of orders, crossings, ranges and marks. Each list is proved right on its own, for the same scores or marks.
 - That a ranking without scales shows no ends or marks.
 - That `leaders` names no item twice.
 - That each score function is called once for each item.
-- That `order_at` has a saved order near enough to replay from in linear time. No other limit on time is checked, apart from two large inputs.
+- That `order_at` has a saved order near enough to replay from in linear time. No other limit on time is checked, apart from four large inputs.
 - Reading a weight out by `fraction()`, `to_float()` or printing. The weight itself is proved exact, and so is comparing it.
 - That weights and marks are in lowest terms, how ranges and marks print, and the words of each refusal.
 

@@ -1,6 +1,6 @@
 // The package's main promises, stated as a caller would, in plain arithmetic on the caller's own
 // items. This file is only here for its proofs.
-import ./rankdial { Crossing, Ends, Entry, Ranking, Scale, Tie, Weight }
+import ./rankdial { Crossing, Ends, Entry, Ranking, Scale, ScalesTooLong, Tie, Weight }
 import ./src/entry { entry_of, has_item, leads_between, steeper_keeps_lead, tie_only_once }
 import ./src/scale { gain, is_mark, misses, span }
 import ./src/ties

@@ -1,7 +1,7 @@
 // The main promises about scales, in plain arithmetic on the caller's own items.
 part of proved
 
-// The items in `withdrawn` are withdrawn one at a time, after all the items are ranked.
+// The items in `withdrawn` are withdrawn at the given pace, after all the items are ranked.
 pub data Request {
   items: List<Item>,
   first: Scale,
@@ -9,6 +9,7 @@ pub data Request {
   from: Weight,
   to: Weight,
   withdrawn: List<Int>,
+  pace: Pace,
 }
 
 fn Request.ranking(self) -> Ranking {
@@ -25,7 +26,7 @@ fn Request.ranking(self) -> Ranking {
     @from,
     @to,
   )
-  withdraw_each(edit ranking, @withdrawn)
+  withdraw_items(edit ranking, @withdrawn, @pace)
   proof scales_give_marks(ranking, self)
   ranking
 }

@@ -409,3 +409,15 @@ pub proof fn withdrawal_order_is_ignored(a: Ranking, b: Ranking) {
   remaining = remaining_of(a.entries(), a.scales(), a.withdrawn())
   marking.markings_agree(a.marking, b.marking, remaining, a.scales())
 }
+
+// No withdrawals are over the limit if they leave the items that some ranking has.
+pub proof fn ranking_is_within_limit(ranking: Ranking, withdrawn: [Int], refusal: ScalesTooLong) {
+  require every item: Size { ranking.withdrawn().has(item) == withdrawn.has(item) }
+  claim if ranking.scales() is some((first, second)) {
+    not refusal.is_for(remaining_of(ranking.entries(), ranking.scales(), withdrawn), first, second)
+  }
+
+  marking.screenings_agree(ranking.entries(), ranking.scales(), ranking.withdrawn(), withdrawn)
+  remaining = remaining_of(ranking.entries(), ranking.scales(), withdrawn)
+  marking.marking_is_within_limit(ranking.marking, remaining, ranking.scales(), refusal)
+}

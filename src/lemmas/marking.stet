@@ -110,3 +110,18 @@ proof fn fewer_marks_keep_denominator(n: Int, ends: (Ends?, Ends?), all: [Entry]
   require is_least_common_denominator(n, ends, all), every entry in fewer { all.has(entry) }
   claim is_common_denominator(n, ends, fewer)
 }
+
+pub proof fn marking_is_within_limit(
+  marked: Marking,
+  remaining: [Entry],
+  scales: (Scale, Scale)?,
+  refusal: ScalesTooLong,
+) {
+  require marked.is_for(remaining, scales)
+  claim if scales is some((first, second)) { not refusal.is_for(remaining, first, second) }
+
+  if scales is some((first, second)) and refusal.is_for(remaining, first, second) {
+    prove marked.ends == (refusal.first, refusal.second)
+    prove is_common_denominator(marked.denominator, marked.ends, remaining)
+  }
+}

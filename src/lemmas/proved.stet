@@ -153,3 +153,8 @@ proof fn first_place_is_not_dominated(items: [Item], item: Int, weight: Weight) 
     every other in items { not dominates(other, items[item]) }
   }
 }
+
+proof fn same_items_after(earlier: [Int], these: [Int], those: [Int]) {
+  require every item: Size { these.has(item) == those.has(item) }
+  claim every item: Size { (earlier + these).has(item) == (earlier + those).has(item) }
+}
