@@ -71,6 +71,8 @@ Answers name each item by its index in your whole list, even if some are ruled o
 | `Weight(numerator, denominator)` | A weight. It fails with `InvalidWeight` unless it's from 0 to 1, with a positive denominator. There are also `Weight.zero()` and `Weight.one()`. |
 | `Weight.from_parts(first, second)` | The weight that mixes the scores in this proportion, so 3 parts to 1 is 1/4. The parts are u64s. It fails with `InvalidWeight`, as 0/0, if both are 0. |
 
+A tie prints as `place 1: [0, 3, 2] becomes [2, 3, 0]`. A crossing prints as its weight and then its ties, from the top down, as in `at 1/2, place 0: [0, 1] becomes [1, 0]; place 2: [2, 3] becomes [3, 2]`.
+
 Weights compare by `==` and `is_below`, and print in lowest terms. `fraction()` gives the numerator and the denominator, and `to_float()` an approximation for drawing. Don't compare or sort by that float: with scores of about 2^52 or more, its last digit can put two weights in the wrong order, or differ for equal ones.
 
 ## Scales
@@ -172,6 +174,6 @@ proved.stet, proved_scales.stet and proved_withdrawals.stet state the main ones 
 - That each score function is called once for each item.
 - That `order_at` has a saved order near enough to replay from in linear time. No other limit on time is checked, apart from four large inputs.
 - Reading a weight out by `fraction()`, `to_float()` or printing. The weight itself is proved exact, and so is comparing it.
-- That weights and marks are in lowest terms, how ranges and marks print, and the words of each refusal.
+- That weights and marks are in lowest terms, how ranges, marks, ties and crossings print, and the words of each refusal. test/printing.sh prints each kind of answer from a separate program.
 
 The answers are also compared with a slow model in big integers (tests/model.tests), on small scores, on scores at the limits of an Int, and on crossings that a float can't tell apart. tests/marks.tests does the same for scales and withdrawals, on small and extreme scores, and at the limit.

@@ -225,8 +225,8 @@ pub fn every_call(items: [Item], fraction: (Int, Int), parts: (u64, u64), count:
 
   (from, to) = (Weight(fraction.0, fraction.1), Weight.from_parts(parts.0, parts.1))
   ranking = rankdial.rank(items, item => item.first, item => item.second, from, to)
-  _ = (ranking.bounds(), ranking.order_at(to), ranking.crossings(), ranking.top_ranges(count))
+  _ = (ranking.bounds(), ranking.order_at(to), ranking.top_ranges(count))
   _ = ranking.leaders().any(stay => stay.range.has(to))
   _ = (from == to, from.is_below(to), to.fraction(), to.to_float())
-  "{Weight.zero()} {Weight.one()} {ranking.leaders()}"
+  "{Weight.zero()} {Weight.one()} {ranking.leaders()} {ranking.crossings()}"
 }

@@ -11,9 +11,17 @@ part lemmas/ties
 // Everything that happens at one weight. The ties are listed from the top of the ranking down.
 pub data Crossing { weight: Weight, ties: List<Tie> }
 
+Crossing is Shown {
+  fn text(self) -> Text { "at {@weight}, {@ties.map(tie => "{tie}").join("; ")}" }
+}
+
 // All the items that share a blend at a crossing. They fill the places that start at `place`, where
 // 0 is the top. `before` is their order at lower weights, and `after` at higher ones.
 pub data Tie { place: Size, before: List<Size>, after: List<Size> }
+
+Tie is Shown {
+  fn text(self) -> Text { "place {@place}: {@before} becomes {@after}" }
+}
 
 pub fn find_crossings(timeline: Timeline) -> List<Crossing> {
   claim is_ascending(result, timeline.from, timeline.to)
