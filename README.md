@@ -73,7 +73,13 @@ Answers name each item by its index in your whole list, even if some are ruled o
 
 A tie prints as `place 1: [0, 3, 2] becomes [2, 3, 0]`. A crossing prints as its weight and then its ties, from the top down, as in `at 1/2, place 0: [0, 1] becomes [1, 0]; place 2: [2, 3] becomes [3, 2]`.
 
-Weights compare by `==` and `is_below`, and print in lowest terms. `fraction()` gives the numerator and the denominator, and `to_float()` an approximation for drawing. Don't compare or sort by that float: with scores of about 2^52 or more, its last digit can put two weights in the wrong order, or differ for equal ones.
+Weights compare by `==` and `is_below`, and print in lowest terms. `fraction()` gives the numerator and the denominator, and `to_float()` an approximation for drawing. Don't compare or sort by that float: with scores of about 2^52 or more, its last digit can put two weights in the wrong order, or differ for equal ones. **Don't compare or sort by `fraction()` either.** It's a pair, which compares numerators first, and so puts 1/2 before 1/4. To sort a list of weights, write:
+
+```stet
+weights.sort_with((a, b) => a.is_below(b))
+```
+
+A weight can't be a key in a Map or a Set, or be encoded directly, as by `json.encode`. Use its `fraction()` for those, which is the same for equal weights. `Weight.from_parts(u64(denominator - numerator), u64(numerator))` gives the weight back.
 
 ## Scales
 You can mix the two kinds.
@@ -103,18 +109,22 @@ Both fail with the first of these that applies:
 ## Cost
 `rank` sorts once, and then goes from one meeting of neighbors to the next, reversing all the items that meet at a point in one step. So its time and memory grow with the total size of the ties in the range. With unrelated scores, a quarter of n² pairs cross between 0 and 1, so narrow the range if you have many thousands of such items. bench/main.stet measured these, over the whole dial:
 
-| Items | Crossings | `rank` | `order_at` | `top_ranges` | `crossings` |
+| Items | Crossings | `rank` | `order_at` | `top_ranges(10)` | `crossings` |
 |-|-:|-:|-:|-:|-:|
 | 1,000 with unrelated scores | 244,366 | 0.07 s | 0.01 ms | under 1 ms | 0.02 s |
 | 5,000 with unrelated scores | 6,291,636 | 2.1 s | 0.07 ms | 21 ms | 0.8 s |
 | 1,000,000 that meet at one point | 1 | 0.2 s | 5 ms | 18 ms | 0.01 s |
 | 10,000 identical ones, passed by 10,000 others | 10,000 | 0.3 s | 0.07 ms | 42 ms | 2 s |
 
+The times for `top_ranges` are for a count of 10, and **a large count can cost far more**. On the last row, a count of 10,000 takes about 3 s.
+
+**Wanting only the leaders still costs the whole ranking,** in time and memory, since every crossing in the range is found first.
+
 The second ranking takes about 230 MB, or 1.1 GB with its list of crossings.
 
 Scales add a few passes over the items, and two records for each. A million items, half of them ruled out, with 73 crossings among the rest, take 0.2 s to rank and 0.1 s for `marks`.
 
-Each call of `withdraw` or `withdraw_all` ranks the remaining items once, so it usually takes about as much time and memory as the first ranking did. It can take far more if a fitted end moves, and brings many crossings into a narrow range. Among 20,000 unrelated items that took 0.1 s to rank from 1/4 to 3/4, withdrawing one outlier took 27 s and 2.2 GB.
+Each call of `withdraw` or `withdraw_all` ranks the remaining items once, so it usually takes about as much time and memory as the first ranking did. Withdrawing 100 of the 5,000 items above takes about 2 s at once, or 3 minutes one by one. A call can take far more if a fitted end moves, and brings many crossings into a narrow range. Among 20,000 unrelated items that took 0.1 s to rank from 1/4 to 3/4, withdrawing one outlier took 27 s and 2.2 GB.
 
 Identical items aren't merged, so a group of them is paid for each time that it's passed, however few crossings there are. The last ranking takes 300 MB, and one with four times the items takes 4.7 GB. A million items with scores from 0 to 100 take about 40 s and 8.5 GB. If your scores repeat that much, rank one item for each pair of scores, which there takes under 4 s and 0.5 GB. Places and counts are then of those pairs. With scales, it's repeated marks that count.
 

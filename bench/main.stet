@@ -31,6 +31,7 @@ fn measure(title: Str, items: [(Int, Int)]) {
   })
 
   timed("ranges in the top 10", () => ranking.top_ranges(10).sum(ranges => ranges.size))
+  timed("ranges in the top 10,000", () => ranking.top_ranges(10_000).sum(ranges => ranges.size))
   timed("crossings", () => ranking.crossings().size)
   time_withdrawal(ranking, items.size - 1)
 }

@@ -35,3 +35,15 @@ test "a fraction is the same weight, in lowest terms" (first: u32, second: u32, 
   expect numerator * (i128(first) + second) == denominator * second
   expect denominator > 0 and Int(numerator).gcd(Int(denominator)) == 1
 }
+
+test "weights are sorted by `is_below`, and not by their fractions" {
+  var weights: List<Weight> = [Weight(2, 3), Weight(1, 4), Weight(1, 2)]
+  expect "{weights.sorted_by(weight => weight.fraction())}" == "[1/2, 1/4, 2/3]"
+  weights.sort_with((a, b) => a.is_below(b))
+  expect "{weights}" == "[1/4, 1/2, 2/3]"
+}
+
+test "any weight can be rebuilt from its fraction" (weight: Weight) {
+  (numerator, denominator) = weight.fraction()
+  expect Weight.from_parts(u64(denominator - numerator), u64(numerator)) == weight
+}
