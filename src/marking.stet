@@ -90,7 +90,7 @@ pub fn Marking.new(scored: [Entry], first: Scale, second: Scale) -> Marking
 }
 
 // Rules out the items that are leaving, and marks the rest again. If a fitted end moves, the new
-// marks may be over the limit.
+// marks may be over the limit. For the proof, `verdicts` has every item's reasons so far.
 pub fn Marking.without(self, leaving: [Bool], verdicts: ProofOnly<List<RuledOut>>) -> Marking
     fails ScalesTooLong {
   proved require verdicts.size == leaving.size and lists_reasons(@ruled_out, verdicts)
@@ -112,9 +112,7 @@ pub fn Marking.without(self, leaving: [Bool], verdicts: ProofOnly<List<RuledOut>
 
   ruled_out = with_withdrawals(@ruled_out, leaving, verdicts)
   (first, second) = @scales else return Marking { ..Marking.empty(), ruled_out }
-  prove if (every entry in @entries { not leaving[entry.index] }) { others == @remaining } by {
-    filter_all(@remaining, entry => leaving.get(entry.index) == false)
-  }
+  prove if (every entry in @entries { not leaving[entry.index] }) { others == @remaining }
 
   proof fewer_marks_keep_denominator(@denominator, @ends, @remaining, others)
   put_on_scales(leave_out(@remaining, leaving), ruled_out, first, second)

@@ -46,9 +46,6 @@ proof fn listed_in_turn(ruled_out: [RuledOut], verdicts: [RuledOut], item: Size)
 
   spec next = ruled_out.get(verdicts[..item].filter(has_reason).size)
   claim if has_reason(verdicts[item]) { next == verdicts[item] } else { next?.item != item }
-
-  filter_join(verdicts[..item], verdicts[item..], has_reason)
-  filter_join([verdicts[item]], verdicts[item + 1..], has_reason)
 }
 
 // Moving the leaving items from one list to the other gives what screening them all again would.
@@ -119,9 +116,4 @@ pub proof fn marking_is_within_limit(
 ) {
   require marked.is_for(remaining, scales)
   claim if scales is some((first, second)) { not refusal.is_for(remaining, first, second) }
-
-  if scales is some((first, second)) and refusal.is_for(remaining, first, second) {
-    prove marked.ends == (refusal.first, refusal.second)
-    prove is_common_denominator(marked.denominator, marked.ends, remaining)
-  }
 }

@@ -26,26 +26,6 @@ proof fn steps_give_denominator(step: Int, ends: Ends?, scores: [Int], n: Int) {
   claim is_denominator(n, ends, scores) == (count <= n and divides(count, n))
 
   prove count > 0 and span(ends) == step * count
-  if is_denominator(n, ends, scores) { factor_cancels(step, count, n) }
-  if count <= n and divides(count, n) {
-    prove every score in scores { divides(span(ends), gain(ends, score) * n) } by {
-      divisors_multiply(step, gain(ends, score), count, n)
-    }
-  }
-}
-
-proof fn factor_cancels(factor: Int, a: Int, b: Int) {
-  require factor > 0, a > 0, b > 0, divides(factor * a, factor * b)
-  claim divides(a, b) and a <= b
-
-  prove b == factor * b / (factor * a) * a
-}
-
-proof fn divisors_multiply(a: Int, x: Int, b: Int, y: Int) {
-  require divides(a, x), divides(b, y)
-  claim divides(a * b, x * y)
-
-  prove x * y == (x / a * (y / b)) * (a * b)
 }
 
 // Counting in steps, and then over a multiple of their number, leaves a mark as it is.
@@ -54,6 +34,7 @@ pub proof fn steps_keep_mark(ends: Ends, score: Int, gained: Int, step: Int, den
   require divides(step, gained), divides(step, span(ends)), divides(span(ends) / step, denominator)
   claim is_mark(gained / step * (denominator / (span(ends) / step)), denominator, ends, score)
 
+  // The fraction is reduced by one factor, and then expanded by another.
   count = span(ends) / step
   mark_is_in_proportion(ends, score, gained / step, count, step)
   mark_is_in_proportion(ends, score, gained / step, count, denominator / count)
