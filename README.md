@@ -93,7 +93,7 @@ An item's **mark** is exactly (score - worst) / (best - worst). It's 1 for a sco
 2. `EqualEnds`, with the `score` and the `number`, if a stated scale's ends are equal. The first score is checked first.
 3. `ScalesTooLong`, with the `first` and `second` scales' ends, if the marks are over the limit.
 
-Take both marks of every remaining item, in lowest terms. They're over the limit just if **the least common multiple of all their denominators is above 2^63 - 1**. With no remaining items they never are, nor if each scale's ends are at most 3 billion apart. The limit doesn't depend on units, so whole gigabytes can be given in bytes. If you're refused, round the scores to a larger unit, such as the nearest gigabyte. Within this limit nothing is rounded, whatever the scores. `rank` has no limit.
+Take both marks of every remaining item, in lowest terms. They're over the limit just if **the least common multiple of all their denominators is above 2^63 - 1**. With no remaining items they never are, nor if each scale's ends are at most 3 billion apart. The limit doesn't depend on units, so whole gigabytes can be given in bytes. If you're refused, round the scores and any stated ends to a larger unit, such as the nearest gigabyte. Within this limit nothing is rounded, whatever the scores. `rank` has no limit.
 
 ## Withdrawals
 `withdraw` works with scales or without, and calls no score function. You can withdraw more items from the ranking that it returns, down to the last one.
