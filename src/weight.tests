@@ -47,3 +47,8 @@ test "any weight can be rebuilt from its fraction" (weight: Weight) {
   (numerator, denominator) = weight.fraction()
   expect Weight.from_parts(u64(denominator - numerator), u64(numerator)) == weight
 }
+
+test "equal weights have one fraction, which can be a key" {
+  weights = [Weight(2, 4), Weight.from_parts(3, 3), Weight(1, 4), Weight(2, 3)]
+  expect Set.of(weights.map(weight => weight.fraction())).size == 3
+}

@@ -59,3 +59,8 @@ test "a mark counts in lowest terms, and not at all if its item is ruled out" {
   expect marks(ranking) == ["0: 1/{1 << 62} 1"]
   expect ranking.ruled_out() == [RuledOut { item: 1, by_first: false, by_second: true }]
 }
+
+test "marks on scales whose ends are 3 billion apart are within the limit" {
+  ranking = ranked([(1, 1)], :stated(0, 3000000000), :stated(0, 2999999999))
+  expect marks(ranking) == ["0: 1/3000000000 1/2999999999"]
+}

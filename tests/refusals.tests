@@ -113,3 +113,22 @@ test "a refusal over the limit gives the ends and the limit, and suggests roundi
       + "have denominators with a least common multiple above 2^63 - 1, "
       + "so try rounding the scores to a larger unit"
 }
+
+test "equal ends on the second scale are named as the second's" {
+  rank_pairs([(5, 5)], :stated(0, 10), :stated(7, 7)) catch e {
+    expect "{e}" == "the second score's scale has 7 as both its worst and its best"
+    return
+  }
+
+  panic("expected a refusal")
+}
+
+test "an index outside a list of one item is refused in the singular" {
+  ranking = rankdial.rank_on_scales([5], n => n, :stated(0, 10), n => n, :fitted(:higher_is_better))
+  _ = ranking.withdraw_all([0, 1]) catch e {
+    expect "{e}" == "there's no item 1 in a list of 1 item"
+    return
+  }
+
+  panic("expected a refusal")
+}

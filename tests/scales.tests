@@ -152,3 +152,18 @@ test "each score function is called once for each item, even one that's ruled ou
   expect ranking.order_at(Weight.one()) == [2, 0]
   expect firsts == [3, 1, 2] and seconds == [3, 1, 2]
 }
+
+test "marks are exact in a long list whose only fractional ones come last" {
+  items = List.filled(40, (0, 0)) + [(1000, 0), (999, 1)]
+  ranking = ranked(items, :stated(0, 1000), :stated(0, 1000))
+  expect marks(ranking)[40..] == ["40: 1 0", "41: 999/1000 1/1000"]
+  expect ranking.crossings().map(crossing => crossing.weight) == [Weight(1, 2), Weight.one()]
+  expect leaders(ranking) == ["40 [0, 1/2]", "41 (1/2, 1]"]
+}
+
+test "of two offers at one price, the earlier leads where only price counts" {
+  ranking = ranked([(100, 10), (100, 90)], lower, higher)
+  expect marks(ranking) == ["0: 1 0", "1: 1 1"]
+  expect "{ranking.crossings()}" == "[at 0, place 0: [0, 1] becomes [1, 0]]"
+  expect leaders(ranking) == ["0 [0, 0]", "1 (0, 1]"]
+}

@@ -176,3 +176,40 @@ test "a list may be in any order, repeat an index, and name items that are ruled
   check_four_offers(original)
   expect first_calls == 4 and second_calls == 4
 }
+
+test "a withdrawal keeps a range of one weight" {
+  half = Weight(1, 2)
+  original =
+    rankdial.rank_on_scales(offers, item => item.0, lower, item => item.1, higher, half, half)
+  expect "{original.crossings()}" == "[at 1/2, place 1: [0, 3, 2] becomes [2, 3, 0]]"
+  expect top(original, 2) == ["[1/2, 1/2]", "[1/2, 1/2]", "", ""]
+
+  ranking = original.withdraw(1)
+  expect ranking.bounds() == (half, half)
+  expect ranking.order_at(Weight(1, 3)) fails OutsideRange { .. }
+  expect top(ranking, 2) == ["[1/2, 1/2]", "", "[1/2, 1/2]", ""]
+  expect leaders(ranking) == ["0 [1/2, 1/2]"]
+}
+
+test "a withdrawal among extreme scores is exact without scales" {
+  (low, high) = (Int.min_value(), Int.max_value())
+  items = [(high, low), (low, high), (high, high), (0, 0)]
+  original = rankdial.rank(items, item => item.0, item => item.1)
+  expect leaders(original) == ["0 [0, 0]", "2 (0, 1)", "1 [1, 1]"]
+
+  // These are (2^63 - 1)/(2^64 - 1) and 2^63/(2^64 - 1).
+  a = "9223372036854775807/18446744073709551615"
+  b = "9223372036854775808/18446744073709551615"
+  ranking = original.withdraw_all([2])
+  expect ranking.crossings().map(crossing => "{crossing.weight}") == [a, "1/2", b]
+  expect leaders(ranking) == ["0 [0, {a}]", "3 ({a}, {b})", "1 [{b}, 1]"]
+  expect ranking.order_at(Weight(1, 2)) == [3, 0, 1]
+}
+
+test "once the only item is withdrawn, a stated scale keeps its ends and a fitted one has none" {
+  original = ranked([(5, 5)], :stated(0, 10), higher)
+  expect marks(original) == ["0: 1/2 1"] and "{original.crossings()}" == "[]"
+
+  (first, second) = original.withdraw(0).ends()
+  expect first == Ends { worst: 0, best: 10 } and second is none
+}
