@@ -1,10 +1,11 @@
 // Rules out the items that miss a stated worst or are withdrawn, and turns the others' scores into
 // marks.
+import ./divisors { divides, least_common_multiple }
 import ./entry { Entry, is_numbered, leave_out, staying }
 import ./scale {
-  Ends, Mark, Scale, are_ends, divides, find_ends, gain, has_equal_ends, in_lowest_terms,
-  is_denominator, is_fraction, is_mark, length, longest_step, misses, progress, reaches_worst,
-  rules_out, span, steps_give_denominators, steps_keep_mark,
+  Ends, Mark, Scale, are_ends, find_ends, gain, has_equal_ends, in_lowest_terms, is_denominator,
+  is_fraction, is_mark, length, longest_step, misses, progress, reaches_worst, rules_out, span,
+  steps_give_denominators, steps_keep_mark,
 }
 
 part lemmas/marking
@@ -219,24 +220,6 @@ fn screen(scored: [Entry], first: Scale, second: Scale) -> (List<Entry>, List<Ru
   (remaining, ruled_out)
 }
 
-// Returns none if it doesn't fit in an Int.
-fn least_common_multiple(first: u64, second: u64) -> Int? {
-  require first > 0, second > 0
-  claim if result is some(multiple) { is_least_common_multiple(multiple, first, second) }
-  claim if result is none {
-    every n: Int { not is_common_multiple(n, first, second) }
-  }
-
-  (a, b) = (try Int.of(first), try Int.of(second))
-  prove every n: Int {
-    if is_common_multiple(n, a, b) { a / a.gcd(b) * b <= n }
-  } by {
-    no_multiple_is_less(a, b, n)
-  }
-
-  (a / a.gcd(b)).checked_mul(b)
-}
-
 // A score's mark, times a multiple of the number of steps in its scale.
 fn numerator(ends: Ends, step: u64, score: Int, denominator: Int) -> Int {
   proved require reaches_worst(ends, score) and denominator > 0
@@ -342,15 +325,5 @@ spec fn is_least_common_denominator(least: Int, ends: (Ends?, Ends?), remaining:
   opaque
   is_common_denominator(least, ends, remaining) and every n: Int {
     if is_common_denominator(n, ends, remaining) { least <= n }
-  }
-}
-
-spec fn is_common_multiple(n: Int, a: Int, b: Int) -> Bool {
-  0 < a <= n and 0 < b <= n and n % a == 0 and n % b == 0
-}
-
-spec fn is_least_common_multiple(least: Int, a: Int, b: Int) -> Bool {
-  is_common_multiple(least, a, b) and every n: Int {
-    if is_common_multiple(n, a, b) { least <= n }
   }
 }

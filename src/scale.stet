@@ -1,4 +1,5 @@
 // Puts one score on a scale from worst to best.
+import ./divisors { divides, gcd }
 import ./entry { distance }
 
 part lemmas/scale
@@ -71,22 +72,6 @@ pub fn longest_step(ends: Ends, scores: [Int]) -> u64 {
   step
 }
 
-// `u64.gcd` doesn't claim that it returns a divisor, and a length may not fit in an Int.
-fn gcd(a: u64, b: u64) -> u64 {
-  require b > 0
-  claim result > 0 and is_gcd(result, a, b)
-
-  var divisor = b, rest = a % b
-  while rest > 0 {
-    invariant divisor > 0 and have_same_divisors(a, b, divisor, rest)
-    decreases rest
-
-    (divisor, rest) = (rest, divisor % rest)
-  }
-
-  divisor
-}
-
 pub fn in_lowest_terms(numerator: Int, denominator: Int) -> Mark {
   require numerator >= 0, denominator > 0
   claim is_fraction(result, numerator, denominator)
@@ -147,8 +132,6 @@ pub spec fn is_longest_step(step: Int, ends: Ends?, scores: [Int]) -> Bool {
       if is_denominator(n, ends, scores) { divides(span(ends), step * n) }
     }
 }
-
-pub spec fn divides(divisor: Int, n: Int) -> Bool { divisor > 0 and n % divisor == 0 }
 
 // The fraction is exactly (score - worst) / (best - worst), or 1 if the score is beyond best or the
 // ends are equal.

@@ -1,13 +1,5 @@
 part of scale
 
-spec fn is_gcd(divisor: Int, a: Int, b: Int) -> Bool { have_same_divisors(a, b, divisor, 0) }
-
-spec fn have_same_divisors(a: Int, b: Int, x: Int, y: Int) -> Bool {
-  every d: u64 {
-    (divides(d, a) and divides(d, b)) == (divides(d, x) and divides(d, y))
-  }
-}
-
 // The marks can be written over just the multiples of the number of steps.
 pub proof fn steps_give_denominators(step: Int, ends: Ends?, scores: [Int]) {
   require is_longest_step(step, ends, scores)
