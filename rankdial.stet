@@ -27,10 +27,10 @@ pub type Scale = scale.Scale
 pub type Direction = scale.Direction
 pub type Ends = scale.Ends
 pub type Mark = scale.Mark
+pub type Score = scale.Score
+pub type EqualEnds = scale.EqualEnds
 pub type Marks = marking.Marks
 pub type RuledOut = marking.RuledOut
-pub type Score = marking.Score
-pub type EqualEnds = marking.EqualEnds
 pub type ScalesTooLong = marking.ScalesTooLong
 
 // An item's index and scores. Callers only need this in proofs.
@@ -130,7 +130,7 @@ pub fn rank_on_scales<Item>(
   claim (fails EqualEnds)
     == (from.at_most(to) and (has_equal_ends(first_scale) or has_equal_ends(second_scale)))
   claim if fails BackwardRange(refusal) { identical(refusal, BackwardRange { from, to }) }
-  claim if fails EqualEnds(refusal) { refusal.is_of(first_scale, second_scale) }
+  claim if fails EqualEnds(refusal) { refusal.is_right_for(first_scale, second_scale) }
   claim if fails ScalesTooLong(refusal) { refusal.is_of(scores, first_scale, second_scale) }
   claim if succeeds {
     identical(result.bounds(), (from, to)) and result.entries() == scores

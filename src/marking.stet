@@ -1,11 +1,11 @@
 // Rules out the items that miss a stated worst or are withdrawn, and turns the others' scores into
 // marks.
-import ./divisors { divides, least_common_multiple }
+import ./divisors { least_common_multiple }
 import ./entry { Entry, is_numbered, leave_out, staying }
 import ./scale {
-  Ends, Mark, Scale, are_ends, find_ends, gain, has_equal_ends, in_lowest_terms, is_denominator,
-  is_fraction, is_mark, length, longest_step, misses, progress, reaches_worst, rules_out, span,
-  steps_give_denominators, steps_keep_mark,
+  Ends, EqualEnds, Mark, Scale, are_ends, check_ends, find_ends, has_equal_ends, in_lowest_terms,
+  is_denominator, is_fraction, is_mark, length, longest_step, mark_numerator, misses, rules_out,
+  steps_give_denominators,
 }
 
 part lemmas/marking
@@ -31,16 +31,6 @@ pub data Marks { item: Size, first: Mark, second: Mark }
 // An item, which of its scores are worse than a stated worst, and whether it was withdrawn. At
 // least one of the three is true.
 pub data RuledOut { item: Size, by_first: Bool, by_second: Bool, withdrawn: Bool = false }
-
-pub type Score = first | second
-
-pub data EqualEnds { score: Score, number: Int }
-
-EqualEnds is Shown {
-  fn text(self) -> Text {
-    "the {@score.name} score's scale has {@number} as both its worst and its best"
-  }
-}
 
 // The remaining items' marks are over the limit, on the scales with these ends.
 pub data ScalesTooLong { first: Ends?, second: Ends? }
@@ -79,7 +69,7 @@ pub fn Marking.new(scored: [Entry], first: Scale, second: Scale) -> Marking
 
   claim if succeeds { result.is_of(scored, (first, second), []) }
   claim (fails EqualEnds) == (has_equal_ends(first) or has_equal_ends(second))
-  claim if fails EqualEnds(refusal) { refusal.is_of(first, second) }
+  claim if fails EqualEnds(refusal) { refusal.is_right_for(first, second) }
   claim if fails ScalesTooLong(refusal) { refusal.is_of(scored, first, second) }
 
   check_ends(first, :first)
@@ -169,13 +159,13 @@ fn put_on_scales(
   steps = (longest_step(first_ends, firsts), longest_step(second_ends, seconds))
   proof steps_give_denominators(steps.0, ends.0, firsts)
   proof steps_give_denominators(steps.1, ends.1, seconds)
-  denominator = least_common_multiple(length(ends.0) / steps.0, length(ends.1) / steps.1)
+  denominator = least_common_multiple(length(first_ends) / steps.0, length(second_ends) / steps.1)
     else fail ScalesTooLong { first: ends.0, second: ends.1 }
 
   entries = remaining.map(entry => Entry {
     index: entry.index,
-    first: numerator(first_ends, steps.0, entry.first, denominator),
-    second: numerator(second_ends, steps.1, entry.second, denominator),
+    first: mark_numerator(first_ends, steps.0, entry.first, denominator),
+    second: mark_numerator(second_ends, steps.1, entry.second, denominator),
   })
 
   Marking { ends, denominator, entries, ruled_out, scales, remaining }
@@ -193,10 +183,6 @@ pub fn Marking.marks(self) -> List<Marks> {
     first: in_lowest_terms(entry.first, @denominator),
     second: in_lowest_terms(entry.second, @denominator),
   })
-}
-
-fn check_ends(scale: Scale, score: Score) fails EqualEnds {
-  if scale is :stated(worst, best) and worst == best { fail EqualEnds { score, number: worst } }
 }
 
 fn screen(scored: [Entry], first: Scale, second: Scale) -> (List<Entry>, List<RuledOut>) {
@@ -218,17 +204,6 @@ fn screen(scored: [Entry], first: Scale, second: Scale) -> (List<Entry>, List<Ru
   }
 
   (remaining, ruled_out)
-}
-
-// A score's mark, times a multiple of the number of steps in its scale.
-fn numerator(ends: Ends, step: u64, score: Int, denominator: Int) -> Int {
-  proved require reaches_worst(ends, score) and denominator > 0
-  proved require step > 0 and divides(step, span(ends)) and divides(step, gain(ends, score))
-  proved require divides(span(ends) / step, denominator)
-  claim 0 <= result <= denominator and is_mark(result, denominator, ends, score)
-
-  proof steps_keep_mark(ends, score, gain(ends, score), step, denominator)
-  Int(progress(ends, score) / step) * (denominator / Int(length(ends) / step))
 }
 
 // Just the right items are ruled out, the ends are those of the rest, and every mark is exact.
@@ -260,14 +235,6 @@ spec fn Marking.is_for(self, remaining: [Entry], scales: (Scale, Scale)?) -> Boo
 
 pub spec fn has_fitted_scale(scales: (Scale, Scale)?) -> Bool {
   scales is some((first, second)) and (first is :fitted(_) or second is :fitted(_))
-}
-
-// It names the first scale that has equal ends.
-pub spec fn EqualEnds.is_of(self, first: Scale, second: Scale) -> Bool {
-  match @score {
-    :first => first == :stated(@number, @number)
-    :second => second == :stated(@number, @number) and not has_equal_ends(first)
-  }
 }
 
 // It's the right refusal for these items, with none withdrawn.

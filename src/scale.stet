@@ -26,6 +26,20 @@ Mark is Shown {
   }
 }
 
+pub type Score = first | second
+
+pub data EqualEnds { score: Score, number: Int }
+
+EqualEnds is Shown {
+  fn text(self) -> Text {
+    "the {@score.name} score's scale has {@number} as both its worst and its best"
+  }
+}
+
+pub fn check_ends(scale: Scale, score: Score) fails EqualEnds {
+  if scale is :stated(worst, best) and worst == best { fail EqualEnds { score, number: worst } }
+}
+
 pub fn rules_out(scale: Scale, score: Int) -> Bool {
   claim has_equal_ends(scale) or result == misses(scale, score)
 
@@ -44,15 +58,15 @@ pub fn find_ends(scale: Scale, scores: [Int]) -> Ends? {
   }
 }
 
-// The distance between the ends, or 1 if they're equal or absent.
-pub fn length(ends: Ends?) -> u64 {
+// The distance between the ends, or 1 if they're equal.
+pub fn length(ends: Ends) -> u64 {
   claim result == span(ends)
 
-  if ends is some(Ends { worst, best }) and worst != best { distance(worst, best) } else { 1 }
+  if ends.worst == ends.best { 1 } else { distance(ends.worst, ends.best) }
 }
 
 // A score's mark, times the scale's length. The score is no worse than the worst end.
-pub fn progress(ends: Ends, score: Int) -> u64 {
+fn progress(ends: Ends, score: Int) -> u64 {
   claim result <= span(ends)
   claim if reaches_worst(ends, score) {
     result == gain(ends, score) and is_mark(result, span(ends), ends, score)
@@ -72,6 +86,17 @@ pub fn longest_step(ends: Ends, scores: [Int]) -> u64 {
   step
 }
 
+// A score's mark, times a multiple of the number of steps in its scale.
+pub fn mark_numerator(ends: Ends, step: u64, score: Int, denominator: Int) -> Int {
+  proved require reaches_worst(ends, score) and denominator > 0
+  proved require step > 0 and divides(step, span(ends)) and divides(step, gain(ends, score))
+  proved require divides(span(ends) / step, denominator)
+  claim 0 <= result <= denominator and is_mark(result, denominator, ends, score)
+
+  proof steps_keep_mark(ends, score, gain(ends, score), step, denominator)
+  Int(progress(ends, score) / step) * (denominator / Int(length(ends) / step))
+}
+
 pub fn in_lowest_terms(numerator: Int, denominator: Int) -> Mark {
   require numerator >= 0, denominator > 0
   claim is_fraction(result, numerator, denominator)
@@ -81,6 +106,14 @@ pub fn in_lowest_terms(numerator: Int, denominator: Int) -> Mark {
 }
 
 pub spec fn has_equal_ends(scale: Scale) -> Bool { scale is :stated(worst, best) and worst == best }
+
+// It names the first scale that has equal ends.
+pub spec fn EqualEnds.is_right_for(self, first: Scale, second: Scale) -> Bool {
+  match @score {
+    :first => first == :stated(@number, @number)
+    :second => second == :stated(@number, @number) and not has_equal_ends(first)
+  }
+}
 
 // The score is worse than a stated worst.
 pub spec fn misses(scale: Scale, score: Int) -> Bool {

@@ -20,10 +20,10 @@ test "a stated scale keeps its ends, whatever the scores" {
   expect find_ends(:stated(worst: 8, best: 1), scores[..each(0..=2)]) == Ends { worst: 8, best: 1 }
 }
 
-test "a length is the distance between the ends, or 1 if they're equal or absent" {
+test "a length is the distance between the ends, or 1 if they're equal" {
   expect length(Ends { worst: 8, best: -1 }) == 9
   expect length(Ends { worst: Int.min_value(), best: Int.max_value() }) == u64.max_value()
-  expect length(Ends { worst: 7, best: 7 }) == 1 and length(none) == 1
+  expect length(Ends { worst: 7, best: 7 }) == 1
 }
 
 test "progress starts at worst and stops at best" {

@@ -21,7 +21,7 @@ proof fn steps_give_denominator(step: Int, ends: Ends?, scores: [Int], n: Int) {
 }
 
 // Counting in steps, and then over a multiple of their number, leaves a mark as it is.
-pub proof fn steps_keep_mark(ends: Ends, score: Int, gained: Int, step: Int, denominator: Int) {
+proof fn steps_keep_mark(ends: Ends, score: Int, gained: Int, step: Int, denominator: Int) {
   require is_mark(gained, span(ends), ends, score), denominator > 0
   require divides(step, gained), divides(step, span(ends)), divides(span(ends) / step, denominator)
   claim is_mark(gained / step * (denominator / (span(ends) / step)), denominator, ends, score)
