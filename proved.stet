@@ -84,11 +84,11 @@ pub fn reported_crossings(items: [Item], from: Weight, to: Weight) -> List<Cross
   prove every crossing in crossings {
     every tie in crossing.ties { is_as_sorted(tie, items, crossing.weight) }
   } by {
-    exact_tie_is_as_sorted(tie, items, ranking.entries(), crossing.weight)
+    exact_tie_is_as_sorted(tie, items, ranking.scored(), crossing.weight)
   }
 
-  proof pairs_tie_once(crossings, items, ranking.entries(), from, to)
-  proof every_tie_is_found(crossings, items, ranking.entries(), from, to)
+  proof pairs_tie_once(crossings, items, ranking.scored(), from, to)
+  proof every_tie_is_found(crossings, items, ranking.scored(), from, to)
   crossings
 }
 
@@ -181,7 +181,7 @@ pub fn is_reported_in_top(
   }
 
   ranking = rankdial.rank(items, each => each.first, each => each.second, from, to)
-  proof places_agree(items, ranking.entries(), item, weight, items.size)
+  proof places_agree(items, ranking.scored(), item, weight, items.size)
   ranking.top_ranges(count)[item].any(range => range.has(weight))
 }
 
@@ -206,7 +206,7 @@ pub fn is_reported_as_leader(
   }
 
   ranking = rankdial.rank(items, each => each.first, each => each.second, from, to)
-  proof places_agree(items, ranking.entries(), item, weight, items.size)
+  proof places_agree(items, ranking.scored(), item, weight, items.size)
   proof first_place_is_not_dominated(items, item, weight)
   leaders = ranking.leaders()
   prove top.has_stay_at(leaders, item, weight) == ranking.is_among_top(item, 1, weight)

@@ -20,11 +20,11 @@ fn withdraw_items(edit ranking: Ranking, items: [Int], pace: Pace) {
 }
 
 spec fn is_after(ranking: Ranking, start: Ranking, withdrawn: [Int]) -> Bool {
-  ranking.entries() == start.entries()
+  ranking.scored() == start.scored()
     and ranking.scales() == start.scales()
     and identical(ranking.bounds(), start.bounds())
     and ranking.withdrawn() == start.withdrawn() + withdrawn
-    and every item in withdrawn { 0 <= item < start.entries().size }
+    and every item in withdrawn { 0 <= item < start.scored().size }
 }
 
 // Without scales, the order is a direct sort of just the other items, under their own indexes.
@@ -47,10 +47,10 @@ pub fn order_after_withdrawals(
   var ranking = rankdial.rank(items, item => item.first, item => item.second, from, to)
   withdraw_items(edit ranking, withdrawn, pace)
   prove every item: Size {
-    has_item(ranking.ranked(), item) == (item < items.size and not withdrawn.has(item))
+    has_item(ranking.blended(), item) == (item < items.size and not withdrawn.has(item))
   }
 
-  prove every entry in ranking.ranked() { entry == ranking.entries()[entry.index] }
+  prove every entry in ranking.blended() { entry == ranking.scored()[entry.index] }
   ranking.order_at(weight)
 }
 
@@ -58,7 +58,7 @@ pub fn order_after_withdrawals(
 pub fn shows_withdrawn_item(ranking: Ranking, item: Size, count: Size, weight: Weight) -> Bool {
   claim if succeeds and result { not ranking.withdrawn().has(item) }
 
-  prove if has_item(ranking.ranked(), item) { not ranking.withdrawn().has(item) }
+  prove if has_item(ranking.blended(), item) { not ranking.withdrawn().has(item) }
   ranking.order_at(weight).has(item)
     or ranking.marks().any(marks => marks.item == item)
     or ranking.leaders().any(stay => stay.item == item)
@@ -79,7 +79,8 @@ pub fn ends_up_alike(
   var a = copy start, b = copy start
   withdraw_items(edit a, these, paces.0)
   withdraw_items(edit b, those, paces.1)
-  spec agree = a.ruled_out() == b.ruled_out() and a.ends() == b.ends() and a.ranked() == b.ranked()
+  spec agree =
+    a.ruled_out() == b.ruled_out() and a.ends() == b.ends() and a.blended() == b.blended()
   prove if (every item: Size { these.has(item) == those.has(item) }) { agree } by {
     rankdial.withdrawal_order_is_ignored(a, b)
   }
@@ -109,9 +110,9 @@ pub fn is_refused_only_at_once(start: Ranking, these: [Int], those: [Int]) -> Bo
 // A buyer can withdraw any of her items, unless it's one that a fitted scale was fitted to.
 pub fn try_to_withdraw(ranking: Ranking, item: Int) {
   claim never panics
-  claim if 0 <= item < ranking.entries().size {
+  claim if 0 <= item < ranking.scored().size {
     succeeds
-      or (has_item(ranking.ranked(), item)
+      or (has_item(ranking.blended(), item)
         and ranking.scales() is some((first, second))
         and (first is :fitted(_) or second is :fitted(_)))
   }
@@ -122,9 +123,9 @@ pub fn try_to_withdraw(ranking: Ranking, item: Int) {
 // The same goes for a list of them.
 pub fn try_to_withdraw_all(ranking: Ranking, items: [Int]) {
   claim never panics
-  claim if (every item in items { 0 <= item < ranking.entries().size }) {
+  claim if (every item in items { 0 <= item < ranking.scored().size }) {
     succeeds
-      or ((any item in items { has_item(ranking.ranked(), item) })
+      or ((any item in items { has_item(ranking.blended(), item) })
         and ranking.scales() is some((first, second))
         and (first is :fitted(_) or second is :fitted(_)))
   }

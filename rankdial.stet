@@ -43,15 +43,15 @@ pub type Ranking {
   scored: ProofOnly<List<Entry>>,
   withdrawals: ProofOnly<List<Int>> = proof_only([]),
 }
-  claim @timeline.input.size + @marking.ruled_out.size == @scored.size
-  claim every entry in @timeline.input { entry.index < @scored.size }
+  claim @timeline.blended.size + @marking.ruled_out.size == @scored.size
+  claim every entry in @timeline.blended { entry.index < @scored.size }
   claim every index, entry in @scored { entry.index == index }
   claim @marking.is_of(@scored, @marking.scales, @withdrawals)
-  claim @timeline.input
+  claim @timeline.blended
     == if @marking.scales is none {
       remaining_of(@scored, none, @withdrawals)
     } else {
-      @marking.entries
+      @marking.blended
     }
 
 pub data BackwardRange { from: Weight, to: Weight }
@@ -88,11 +88,11 @@ pub fn rank<Item>(
   claim succeeds == from.at_most(to)
   claim if fails BackwardRange(refusal) { identical(refusal, BackwardRange { from, to }) }
   claim if succeeds {
-    identical(result.bounds(), (from, to)) and result.entries().size == items.size
+    identical(result.bounds(), (from, to)) and result.scored().size == items.size
   }
 
   claim if succeeds {
-    every index, entry in result.entries() {
+    every index, entry in result.scored() {
       entry.index == index
         and entry.first == first(items[index])
         and entry.second == second(items[index])
@@ -100,15 +100,15 @@ pub fn rank<Item>(
   }
 
   // Every item is ranked by its own scores, and none is skipped.
-  claim if succeeds { identical(result.ranked(), result.entries()) }
+  claim if succeeds { identical(result.blended(), result.scored()) }
   claim if succeeds { result.scales() is none and result.withdrawn().size == 0 }
 
   if to.is_below(from) { fail BackwardRange { from, to } }
 
-  entries = score(items, first, second)
+  scored = score(items, first, second)
   Ranking {
-    scored: proof_only(entries),
-    timeline: Timeline(entries, from, to),
+    scored: proof_only(scored),
+    timeline: Timeline(scored, from, to),
     marking: Marking.empty(),
   }
 }
@@ -133,7 +133,7 @@ pub fn rank_on_scales<Item>(
   claim if fails EqualEnds(refusal) { refusal.is_right_for(first_scale, second_scale) }
   claim if fails ScalesTooLong(refusal) { refusal.is_of(scores, first_scale, second_scale) }
   claim if succeeds {
-    identical(result.bounds(), (from, to)) and result.entries() == scores
+    identical(result.bounds(), (from, to)) and result.scored() == scores
   }
 
   claim if succeeds { result.is_on_scales(first_scale, second_scale) }
@@ -143,11 +143,11 @@ pub fn rank_on_scales<Item>(
 
   if to.is_below(from) { fail BackwardRange { from, to } }
 
-  entries = score(items, first, second)
-  marked = Marking(entries, first_scale, second_scale)
+  scored = score(items, first, second)
+  marked = Marking(scored, first_scale, second_scale)
   Ranking {
-    scored: proof_only(entries),
-    timeline: Timeline(marked.entries, from, to),
+    scored: proof_only(scored),
+    timeline: Timeline(marked.blended, from, to),
     marking: marked,
   }
 }
@@ -170,21 +170,21 @@ fn score<Item>(items: [Item], first: fn(Item) -> Int, second: fn(Item) -> Int) -
 pub fn Ranking.withdraw(self, item: Int) -> Ranking fails UnknownItem | ScalesTooLong {
   spec withdrawn = @withdrawn() + [item]
 
-  claim (fails UnknownItem) == not (0 <= item < @entries().size)
+  claim (fails UnknownItem) == not (0 <= item < @scored().size)
   claim if fails UnknownItem(refusal) {
-    refusal.index == item and refusal.item_count == @entries().size
+    refusal.index == item and refusal.item_count == @scored().size
   }
 
   claim if fails ScalesTooLong(refusal) {
-    has_item(@ranked(), item)
+    has_item(@blended(), item)
       and marking.has_fitted_scale(@scales())
       and @scales() is some((first, second))
-      and refusal.is_for(remaining_of(@entries(), @scales(), withdrawn), first, second)
+      and refusal.is_for(remaining_of(@scored(), @scales(), withdrawn), first, second)
   }
 
   // The claims on Ranking say what follows from these.
   claim if succeeds {
-    result.entries() == @entries() and result.scales() == @scales()
+    result.scored() == @scored() and result.scales() == @scales()
   }
 
   claim if succeeds {
@@ -198,22 +198,22 @@ pub fn Ranking.withdraw(self, item: Int) -> Ranking fails UnknownItem | ScalesTo
 // remain are held to the limit, and they're ranked once.
 pub fn Ranking.withdraw_all(self, items: [Int]) -> Ranking fails UnknownItem | ScalesTooLong {
   spec withdrawn = @withdrawn() + items
-  spec unknown = items.first_where(item => not (0 <= item < @entries().size))
+  spec unknown = items.first_where(item => not (0 <= item < @scored().size))
 
   claim (fails UnknownItem) == (unknown is not none)
   claim if fails UnknownItem(refusal) {
-    refusal.index == unknown and refusal.item_count == @entries().size
+    refusal.index == unknown and refusal.item_count == @scored().size
   }
 
   claim if fails ScalesTooLong(refusal) {
-    (any item in items { has_item(@ranked(), item) })
+    (any item in items { has_item(@blended(), item) })
       and marking.has_fitted_scale(@scales())
       and @scales() is some((first, second))
-      and refusal.is_for(remaining_of(@entries(), @scales(), withdrawn), first, second)
+      and refusal.is_for(remaining_of(@scored(), @scales(), withdrawn), first, second)
   }
 
   claim if succeeds {
-    result.entries() == @entries() and result.scales() == @scales()
+    result.scored() == @scored() and result.scales() == @scales()
   }
 
   claim if succeeds {
@@ -227,7 +227,7 @@ pub fn Ranking.withdraw_all(self, items: [Int]) -> Ranking fails UnknownItem | S
   timeline = if marked.scales is none {
     @timeline.without(leaving)
   } else {
-    Timeline(marked.entries, @timeline.from, @timeline.to)
+    Timeline(marked.blended, @timeline.from, @timeline.to)
   }
 
   Ranking { scored: @scored, withdrawals: proof_only(withdrawn), timeline, marking: marked }
@@ -268,7 +268,7 @@ pub fn Ranking.marks(self) -> List<Marks> { @marking.marks() }
 
 // Returns the items that are worse than a stated worst or were withdrawn, in input order.
 pub fn Ranking.ruled_out(self) -> List<RuledOut> {
-  claim result == ruled_out_of(@entries(), @scales(), @withdrawn())
+  claim result == ruled_out_of(@scored(), @scales(), @withdrawn())
 
   @marking.ruled_out
 }
@@ -279,7 +279,7 @@ pub fn Ranking.bounds(self) -> (Weight, Weight) { (@timeline.from, @timeline.to)
 // Returns every remaining item's index, from the best item at this weight to the worst.
 pub fn Ranking.order_at(self, weight: Weight) -> List<Size> fails OutsideRange {
   claim succeeds == (@bounds().0.at_most(weight) and weight.at_most(@bounds().1))
-  claim if succeeds { is_direct_sort(result, @ranked(), weight) }
+  claim if succeeds { is_direct_sort(result, @blended(), weight) }
   claim if fails OutsideRange(refusal) {
     identical(refusal.weight, weight) and identical((refusal.from, refusal.to), @bounds())
   }
@@ -293,14 +293,14 @@ pub fn Ranking.order_at(self, weight: Weight) -> List<Size> fails OutsideRange {
 // Returns each weight at which items with different scores tie, from the lowest to the highest.
 pub fn Ranking.crossings(self) -> List<Crossing> {
   claim ties.is_ascending(result, @bounds().0, @bounds().1)
-  claim ties.are_exact(result, @ranked()) and ties.go_top_down(result)
-  claim ties.has_every_tie(result, @ranked(), @bounds().0, @bounds().1)
-  claim ties.has_every_reversal(result, @ranked(), @bounds().0, @bounds().1)
+  claim ties.are_exact(result, @blended()) and ties.go_top_down(result)
+  claim ties.has_every_tie(result, @blended(), @bounds().0, @bounds().1)
+  claim ties.has_every_reversal(result, @blended(), @bounds().0, @bounds().1)
 
   // A ranking's memory is in proportion to its items and these crossings.
   claim @timeline.turns.size == ties.tie_count(result)
-  claim ties.tie_count(result) <= @ranked().size * @ranked().size
-  claim 8 * (@timeline.saved_entries() - @ranked().size) <= ties.tied_items(result)
+  claim ties.tie_count(result) <= @blended().size * @blended().size
+  claim 8 * (@timeline.saved_entries() - @blended().size) <= ties.tied_items(result)
 
   ties.find_crossings(@timeline)
 }
@@ -308,7 +308,7 @@ pub fn Ranking.crossings(self) -> List<Crossing> {
 // Returns, at each item's index, the ranges in which it's among the best `count` items. They go
 // from low weights to high, and no two of them could be joined.
 pub fn Ranking.top_ranges(self, count: Size) -> List<List<Range>> {
-  claim result.size == @entries().size
+  claim result.size == @scored().size
   claim every item, ranges in result {
     every weight: Weight {
       ranges.any(range => top.covers(range, weight)) == @is_among_top(item, count, weight)
@@ -316,12 +316,12 @@ pub fn Ranking.top_ranges(self, count: Size) -> List<List<Range>> {
   }
 
   claim every ranges in result { top.are_apart(ranges) }
-  claim every item, ranges in result { has_item(@ranked(), item) or ranges.size == 0 }
+  claim every item, ranges in result { has_item(@blended(), item) or ranges.size == 0 }
 
   stays = top.find_stays(@timeline, count)
   var ranges = List.filled(@item_count(), List<Range>())
   for at, stay in stays {
-    invariant ranges.size == @entries().size
+    invariant ranges.size == @scored().size
     invariant every item in 0..ranges.size {
       identical(ranges[item][..], top.ranges_of(stays[..at], item))
     }
@@ -350,21 +350,21 @@ pub fn Ranking.leaders(self) -> List<Stay> {
   }
 
   claim top.are_tidy(result)
-  claim every stay in result { has_item(@ranked(), stay.item) }
+  claim every stay in result { has_item(@blended(), stay.item) }
 
   top.find_stays(@timeline, 1)
 }
 
 // The weight is in the range, and fewer than `count` items rank above this one there.
 pub spec fn Ranking.is_among_top(self, item: Size, count: Size, weight: Weight) -> Bool {
-  entry = @ranked().get(position_of(@ranked(), item)) else return false
+  entry = @blended().get(position_of(@blended(), item)) else return false
   @bounds().0.at_most(weight)
     and weight.at_most(@bounds().1)
-    and @ranked().count(other => other.ranks_above(entry, weight)) < count
+    and @blended().count(other => other.ranks_above(entry, weight)) < count
 }
 
 // The scores that the items were given, in input order.
-pub spec fn Ranking.entries(self) -> [Entry] { @scored }
+pub spec fn Ranking.scored(self) -> [Entry] { @scored }
 
 // The scales that were given, if any.
 pub spec fn Ranking.scales(self) -> (Scale, Scale)? { @marking.scales }
@@ -374,14 +374,14 @@ pub spec fn Ranking.withdrawn(self) -> [Int] { @withdrawals }
 
 // What's blended, which is the entries of the remaining items. With scales, they have their marks
 // times `denominator()` for scores.
-pub spec fn Ranking.ranked(self) -> [Entry] { @timeline.input }
+pub spec fn Ranking.blended(self) -> [Entry] { @timeline.blended }
 pub spec fn Ranking.denominator(self) -> Int { @marking.denominator }
 
 // Just the items that miss a stated worst are ruled out, and what's blended is the exact marks of
 // the rest.
 pub spec fn Ranking.is_on_scales(self, first: Scale, second: Scale) -> Bool {
-  @marking.is_of(@entries(), (first, second), [])
-    and @ranked() == @marking.entries
+  @marking.is_of(@scored(), (first, second), [])
+    and @blended() == @marking.blended
     and @ends() == @marking.ends
     and @ruled_out() == @marking.ruled_out
 }
@@ -400,13 +400,13 @@ pub spec fn is_direct_sort(order: [Size], entries: [Entry], weight: Weight) -> B
 // It only matters which items were withdrawn, and not in what order or how often. Every other
 // answer is claimed in terms of `ranked()` and the range.
 pub proof fn withdrawal_order_is_ignored(a: Ranking, b: Ranking) {
-  require a.entries() == b.entries(), a.scales() == b.scales()
+  require a.scored() == b.scored(), a.scales() == b.scales()
   require every item: Size { a.withdrawn().has(item) == b.withdrawn().has(item) }
-  claim a.ruled_out() == b.ruled_out() and a.ends() == b.ends() and a.ranked() == b.ranked()
+  claim a.ruled_out() == b.ruled_out() and a.ends() == b.ends() and a.blended() == b.blended()
   claim a.scales() is none or a.denominator() == b.denominator()
 
-  marking.screenings_agree(a.entries(), a.scales(), a.withdrawn(), b.withdrawn())
-  remaining = remaining_of(a.entries(), a.scales(), a.withdrawn())
+  marking.screenings_agree(a.scored(), a.scales(), a.withdrawn(), b.withdrawn())
+  remaining = remaining_of(a.scored(), a.scales(), a.withdrawn())
   marking.markings_agree(a.marking, b.marking, remaining, a.scales())
 }
 
@@ -414,10 +414,10 @@ pub proof fn withdrawal_order_is_ignored(a: Ranking, b: Ranking) {
 pub proof fn ranking_is_within_limit(ranking: Ranking, withdrawn: [Int], refusal: ScalesTooLong) {
   require every item: Size { ranking.withdrawn().has(item) == withdrawn.has(item) }
   claim if ranking.scales() is some((first, second)) {
-    not refusal.is_for(remaining_of(ranking.entries(), ranking.scales(), withdrawn), first, second)
+    not refusal.is_for(remaining_of(ranking.scored(), ranking.scales(), withdrawn), first, second)
   }
 
-  marking.screenings_agree(ranking.entries(), ranking.scales(), ranking.withdrawn(), withdrawn)
-  remaining = remaining_of(ranking.entries(), ranking.scales(), withdrawn)
+  marking.screenings_agree(ranking.scored(), ranking.scales(), ranking.withdrawn(), withdrawn)
+  remaining = remaining_of(ranking.scored(), ranking.scales(), withdrawn)
   marking.marking_is_within_limit(ranking.marking, remaining, ranking.scales(), refusal)
 }

@@ -4,7 +4,12 @@ import ./weight { Weight }
 
 part lemmas/entry
 
-// The item at this index of the input.
+// The item at this index of the caller's list. Three lists of entries are in input order, and have
+// the same names throughout the package:
+// - `scored` has every item, with its own scores.
+// - `remaining` has the items that aren't ruled out, with their own scores.
+// - `blended` has those items with the numbers that are blended. With scales, these are their marks
+//   times a common denominator. Without, it's the same as `remaining`.
 pub data Entry { index: Size, first: Int, second: Int }
 
 // The blended score, times the weight's denominator.

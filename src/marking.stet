@@ -10,19 +10,19 @@ import ./scale {
 
 part lemmas/marking
 
-// `entries` has the remaining items, in input order. Their scores are their marks times
+// `blended` has the remaining items, in input order. Their scores are their marks times
 // `denominator`. Both scales share it, so these whole numbers blend just as the marks do.
 pub type Marking {
   pub readonly ends: (Ends?, Ends?),
   pub readonly denominator: Int,
-  pub readonly entries: List<Entry>,
+  pub readonly blended: List<Entry>,
   pub readonly ruled_out: List<RuledOut>,
 
   // A withdrawal can move a fitted end, so the scales and the remaining items' own scores are kept.
   pub readonly scales: (Scale, Scale)?,
   remaining: List<Entry>,
 } where denominator > 0
-  claim is_numbered(@entries) and every entry in @entries { entry.first >= 0 and entry.second >= 0 }
+  claim is_numbered(@blended) and every entry in @blended { entry.first >= 0 and entry.second >= 0 }
   claim if @scales is some((first, second)) { are_screened(@remaining, first, second) }
   claim @is_for(@remaining, @scales)
 
@@ -52,7 +52,7 @@ pub fn Marking.empty() -> Marking {
   Marking {
     ends: (none, none),
     denominator: 1,
-    entries: [],
+    blended: [],
     ruled_out: [],
     scales: none,
     remaining: [],
@@ -62,9 +62,9 @@ pub fn Marking.empty() -> Marking {
 pub fn Marking.new(scored: [Entry], first: Scale, second: Scale) -> Marking
     fails EqualEnds | ScalesTooLong {
   proved require every index, entry in scored { entry.index == index }
-  claim if succeeds { result.entries.size + result.ruled_out.size == scored.size }
+  claim if succeeds { result.blended.size + result.ruled_out.size == scored.size }
   claim if succeeds {
-    every entry in result.entries { entry.index < scored.size }
+    every entry in result.blended { entry.index < scored.size }
   }
 
   claim if succeeds { result.is_of(scored, (first, second), []) }
@@ -85,7 +85,7 @@ pub fn Marking.new(scored: [Entry], first: Scale, second: Scale) -> Marking
 pub fn Marking.without(self, leaving: [Bool], verdicts: ProofOnly<List<RuledOut>>) -> Marking
     fails ScalesTooLong {
   proved require verdicts.size == leaving.size and lists_reasons(@ruled_out, verdicts)
-  proved require every entry in @entries { entry.index < leaving.size }
+  proved require every entry in @blended { entry.index < leaving.size }
 
   spec others = staying(@remaining, leaving)
   claim if succeeds {
@@ -98,12 +98,12 @@ pub fn Marking.without(self, leaving: [Bool], verdicts: ProofOnly<List<RuledOut>
   }
 
   claim if fails {
-    has_fitted_scale(@scales) and any entry in @entries { leaving[entry.index] }
+    has_fitted_scale(@scales) and any entry in @blended { leaving[entry.index] }
   }
 
   ruled_out = with_withdrawals(@ruled_out, leaving, verdicts)
   (first, second) = @scales else return Marking { ..Marking.empty(), ruled_out }
-  prove if (every entry in @entries { not leaving[entry.index] }) { others == @remaining }
+  prove if (every entry in @blended { not leaving[entry.index] }) { others == @remaining }
 
   proof fewer_marks_keep_denominator(@denominator, @ends, @remaining, others)
   put_on_scales(leave_out(@remaining, leaving), ruled_out, first, second)
@@ -154,7 +154,7 @@ fn put_on_scales(
 
   // A scale only lacks ends if no item remains.
   (some(first_ends), some(second_ends)) = ends
-    else return Marking { ends, denominator: 1, entries: [], ruled_out, scales, remaining }
+    else return Marking { ends, denominator: 1, blended: [], ruled_out, scales, remaining }
 
   steps = (longest_step(first_ends, firsts), longest_step(second_ends, seconds))
   proof steps_give_denominators(steps.0, ends.0, firsts)
@@ -162,23 +162,23 @@ fn put_on_scales(
   denominator = least_common_multiple(length(first_ends) / steps.0, length(second_ends) / steps.1)
     else fail ScalesTooLong { first: ends.0, second: ends.1 }
 
-  entries = remaining.map(entry => Entry {
+  blended = remaining.map(entry => Entry {
     index: entry.index,
     first: mark_numerator(first_ends, steps.0, entry.first, denominator),
     second: mark_numerator(second_ends, steps.1, entry.second, denominator),
   })
 
-  Marking { ends, denominator, entries, ruled_out, scales, remaining }
+  Marking { ends, denominator, blended, ruled_out, scales, remaining }
 }
 
 pub fn Marking.marks(self) -> List<Marks> {
-  claim result.size == @entries.size and every at, marks in result {
-    marks.item == @entries[at].index
-      and is_fraction(marks.first, @entries[at].first, @denominator)
-      and is_fraction(marks.second, @entries[at].second, @denominator)
+  claim result.size == @blended.size and every at, marks in result {
+    marks.item == @blended[at].index
+      and is_fraction(marks.first, @blended[at].first, @denominator)
+      and is_fraction(marks.second, @blended[at].second, @denominator)
   }
 
-  @entries.map(entry => Marks {
+  @blended.map(entry => Marks {
     item: entry.index,
     first: in_lowest_terms(entry.first, @denominator),
     second: in_lowest_terms(entry.second, @denominator),
@@ -220,13 +220,13 @@ pub spec fn Marking.is_of(
 
 spec fn Marking.is_for(self, remaining: [Entry], scales: (Scale, Scale)?) -> Bool {
   (first, second) =
-    scales else return @scales is none and @ends is (none, none) and @entries.size == 0
+    scales else return @scales is none and @ends is (none, none) and @blended.size == 0
   @scales == (first, second)
     and @remaining == remaining
     and are_both_ends(@ends, remaining, first, second)
     and is_least_common_denominator(@denominator, @ends, remaining)
-    and @entries.size == remaining.size
-    and every at, entry in @entries {
+    and @blended.size == remaining.size
+    and every at, entry in @blended {
       entry.index == remaining[at].index
         and is_mark(entry.first, @denominator, @ends.0, remaining[at].first)
         and is_mark(entry.second, @denominator, @ends.1, remaining[at].second)

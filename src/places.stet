@@ -12,8 +12,8 @@ pub spec fn place_of(entries: [Entry], entry: Entry, weight: Weight, side: Side)
   entries.count(other => other.is_ahead_of(entry, weight, side))
 }
 
-pub spec fn is_top(input: [Entry], count: Int, item: Int, weight: Weight, side: Side) -> Bool {
-  has_item(input, item) and place_of(input, entry_of(input, item), weight, side) < count
+pub spec fn is_top(blended: [Entry], count: Int, item: Int, weight: Weight, side: Side) -> Bool {
+  has_item(blended, item) and place_of(blended, entry_of(blended, item), weight, side) < count
 }
 
 // Each entry in the first `count` places is ahead of all the rest, or else has the same scores. A
@@ -35,33 +35,38 @@ pub spec fn is_level_or_ahead(a: Entry, b: Entry, weight: Weight, side: Side) ->
 
 spec fn are_twins(a: Entry, b: Entry) -> Bool { a.first == b.first and a.second == b.second }
 
-pub proof fn sorted_order_shows_places(order: [Entry], input: [Entry], weight: Weight, place: Int) {
-  require is_permutation(order, input), 0 <= place < order.size
+pub proof fn sorted_order_shows_places(
+  order: [Entry],
+  blended: [Entry],
+  weight: Weight,
+  place: Int,
+) {
+  require is_permutation(order, blended), 0 <= place < order.size
   require every lower in 0..order.size {
     every upper in 0..lower { order[upper].ranks_above(order[lower], weight) }
   }
 
-  claim place_of(input, order[place], weight, :at) == place
+  claim place_of(blended, order[place], weight, :at) == place
 
   prove place_of(order[place..], order[place], weight, :at) == 0
 }
 
 pub proof fn same_weight_same_top(
-  input: [Entry],
+  blended: [Entry],
   count: Int,
   item: Int,
   weight: Weight,
   equal: Weight,
 ) {
   require weight.at_most(equal), equal.at_most(weight)
-  claim is_top(input, count, item, weight, :at) == is_top(input, count, item, equal, :at)
+  claim is_top(blended, count, item, weight, :at) == is_top(blended, count, item, equal, :at)
 
-  if has_item(input, item) {
-    prove every other in input {
-      other.is_ahead_of(entry_of(input, item), weight, :at)
-        == other.is_ahead_of(entry_of(input, item), equal, :at)
+  if has_item(blended, item) {
+    prove every other in blended {
+      other.is_ahead_of(entry_of(blended, item), weight, :at)
+        == other.is_ahead_of(entry_of(blended, item), equal, :at)
     } by {
-      same_weight_same_lead(other, entry_of(input, item), weight, equal)
+      same_weight_same_lead(other, entry_of(blended, item), weight, equal)
     }
   }
 }
@@ -69,60 +74,65 @@ pub proof fn same_weight_same_top(
 // If a tie straddles the cutoff, the top places go to the higher blends and the tie's first items.
 pub proof fn tie_decides_top(
   items: [Size],
-  input: [Entry],
+  blended: [Entry],
   member: Entry,
   weight: Weight,
   side: Side,
   seats: Int,
 ) {
-  require is_numbered(input), lists_tie(items, input, member, weight, side), 0 < seats < items.size
+  require is_numbered(blended),
+    lists_tie(items, blended, member, weight, side),
+    0 < seats < items.size
   claim every item: Size {
-    is_top(input, count_above(input, member, weight) + seats, item, weight, side)
+    is_top(blended, count_above(blended, member, weight) + seats, item, weight, side)
       == (items[..seats].has(item)
-        or (has_item(input, item) and entry_of(input, item).blend(weight) > member.blend(weight)))
+        or (has_item(blended, item)
+          and entry_of(blended, item).blend(weight) > member.blend(weight)))
   }
 
-  start = count_above(input, member, weight)
+  start = count_above(blended, member, weight)
   prove every at, item in items {
-    place_of(input, entry_of(input, item), weight, side) == start + at
+    place_of(blended, entry_of(blended, item), weight, side) == start + at
   } by {
-    place_in_tie(items, input, member, weight, side, at)
+    place_in_tie(items, blended, member, weight, side, at)
   }
 
-  prove every entry in input {
+  prove every entry in blended {
     if entry.blend(weight) < member.blend(weight) {
-      place_of(input, entry, weight, side)
-        >= place_of(input, entry_of(input, items[seats]), weight, side)
+      place_of(blended, entry, weight, side)
+        >= place_of(blended, entry_of(blended, items[seats]), weight, side)
     }
   }
 }
 
 proof fn place_in_tie(
   items: [Size],
-  input: [Entry],
+  blended: [Entry],
   member: Entry,
   weight: Weight,
   side: Side,
   at: Int,
 ) {
-  require is_numbered(input), lists_tie(items, input, member, weight, side), 0 <= at < items.size
-  claim place_of(input, entry_of(input, items[at]), weight, side)
-    == count_above(input, member, weight) + at
+  require is_numbered(blended),
+    lists_tie(items, blended, member, weight, side),
+    0 <= at < items.size
+  claim place_of(blended, entry_of(blended, items[at]), weight, side)
+    == count_above(blended, member, weight) + at
   decreases at
 
-  entry = entry_of(input, items[at])
+  entry = entry_of(blended, items[at])
   if at == 0 {
     count_same(
-      input,
+      blended,
       other => other.is_ahead_of(entry, weight, side),
       other => other.blend(weight) > member.blend(weight),
     )
   } else {
-    place_in_tie(items, input, member, weight, side, at - 1)
-    previous = entry_of(input, items[at - 1])
+    place_in_tie(items, blended, member, weight, side, at - 1)
+    previous = entry_of(blended, items[at - 1])
     count_differs_at(
-      input,
-      position_of(input, items[at - 1]),
+      blended,
+      position_of(blended, items[at - 1]),
       other => other.is_ahead_of(entry, weight, side),
       other => other.is_ahead_of(previous, weight, side),
     )
@@ -132,20 +142,20 @@ proof fn place_in_tie(
 // The top few are the same wherever one order is cut rightly.
 pub proof fn same_cut_same_top(
   order: [Entry],
-  input: [Entry],
+  blended: [Entry],
   count: Size,
   one: (Weight, Side),
   other: (Weight, Side),
 ) {
-  require is_permutation(order, input)
+  require is_permutation(order, blended)
   require is_cut(order, count, one.0, one.1), is_cut(order, count, other.0, other.1)
   claim every item: Size {
-    is_top(input, count, item, one.0, one.1) == is_top(input, count, item, other.0, other.1)
+    is_top(blended, count, item, one.0, one.1) == is_top(blended, count, item, other.0, other.1)
   }
 
   prove every place, entry in order {
-    (place_of(input, entry, one.0, one.1) < count)
-      == (place_of(input, entry, other.0, other.1) < count)
+    (place_of(blended, entry, one.0, one.1) < count)
+      == (place_of(blended, entry, other.0, other.1) < count)
   } by {
     cut_decides_top(order, count, place, one.0, one.1)
     cut_decides_top(order, count, place, other.0, other.1)

@@ -25,9 +25,9 @@ Tie is Shown {
 
 pub fn find_crossings(timeline: Timeline) -> List<Crossing> {
   claim is_ascending(result, timeline.from, timeline.to)
-  claim are_exact(result, timeline.input) and go_top_down(result)
-  claim has_every_tie(result, timeline.input, timeline.from, timeline.to)
-  claim has_every_reversal(result, timeline.input, timeline.from, timeline.to)
+  claim are_exact(result, timeline.blended) and go_top_down(result)
+  claim has_every_tie(result, timeline.blended, timeline.from, timeline.to)
+  claim has_every_reversal(result, timeline.blended, timeline.from, timeline.to)
   claim tie_count(result) == timeline.turns.size
     and tied_items(result) == total_moves(timeline.turns)
 
@@ -44,9 +44,9 @@ pub fn find_crossings(timeline: Timeline) -> List<Crossing> {
 
     spec earlier = crossings
     proof timeline.turn_is_next(at)
-    tie = describe(order, turn, timeline.input)
-    proof described_tie_is_exact(tie, order, turn, timeline.input)
-    add_tie(edit crossings, turn.weight, tie, timeline.input)
+    tie = describe(order, turn, timeline.blended)
+    proof described_tie_is_exact(tie, order, turn, timeline.blended)
+    add_tie(edit crossings, turn.weight, tie, timeline.blended)
     proof turn_is_accounted_for(earlier, crossings, order, turn, timeline.from)
     turn.apply(edit order)
   }
@@ -61,15 +61,15 @@ fn add_tie(
   edit crossings: List<Crossing>,
   weight: Weight,
   take tie: Tie,
-  input: ProofOnly<List<Entry>>,
+  blended: ProofOnly<List<Entry>>,
 ) {
-  proved require are_exact(crossings, input) and tie.is_exact(input, weight)
+  proved require are_exact(crossings, blended) and tie.is_exact(blended, weight)
   proved require go_top_down(crossings)
   proved require if crossings.last() is some(last) and last.weight == weight {
     every above in last.ties { above.place < tie.place }
   }
 
-  claim are_exact(crossings, input) and go_top_down(crossings)
+  claim are_exact(crossings, blended) and go_top_down(crossings)
   claim crossings.last() is some(last)
     and every above in last.ties { above.place <= (old tie).place }
   claim every a in (old tie).before {
@@ -81,7 +81,7 @@ fn add_tie(
   claim tied_items(crossings) == tied_items(old crossings) + (old tie).before.size
 
   if edit crossings.last() is some(crossing) and crossing.weight == weight {
-    proof equal_weights_tie_alike(tie, input, weight, crossing.weight)
+    proof equal_weights_tie_alike(tie, blended, weight, crossing.weight)
     crossing.ties.push(tie)
   } else {
     crossings.push(Crossing { weight, ties: [tie] })
@@ -89,19 +89,21 @@ fn add_tie(
 }
 
 // The order may be the one just before the turn or just after it.
-pub fn describe(order: [Entry], turn: Turn, input: ProofOnly<List<Entry>>) -> Tie {
+pub fn describe(order: [Entry], turn: Turn, blended: ProofOnly<List<Entry>>) -> Tie {
   require turn.end <= order.size
-  proved require is_numbered(input) and is_permutation(order, input) and is_whole_tie(order, turn)
+  proved require is_numbered(blended)
+    and is_permutation(order, blended)
+    and is_whole_tie(order, turn)
   claim result.place == turn.start
   claim result.before.size == turn.end - turn.start and result.after.size == result.before.size
-  claim lists_tie(result.before, input, order[turn.start], turn.weight, :just_below)
-  claim lists_tie(result.after, input, order[turn.start], turn.weight, :just_above)
+  claim lists_tie(result.before, blended, order[turn.start], turn.weight, :just_below)
+  claim lists_tie(result.after, blended, order[turn.start], turn.weight, :just_above)
 
   tied = order[turn.start..turn.end]
   arriving = tied.sorted_by(entry => (entry.slope(), entry.index))
   leaving = tied.sorted_by(entry => (-entry.slope(), entry.index))
-  proof sorting_lists_a_tie(arriving, order, turn, input, :just_below)
-  proof sorting_lists_a_tie(leaving, order, turn, input, :just_above)
+  proof sorting_lists_a_tie(arriving, order, turn, blended, :just_below)
+  proof sorting_lists_a_tie(leaving, order, turn, blended, :just_above)
   Tie {
     place: turn.start,
     before: arriving.map(entry => entry.index),
@@ -118,21 +120,21 @@ pub spec fn is_ascending(crossings: [Crossing], from: Weight, to: Weight) -> Boo
 }
 
 // Each crossing has a tie, and all that its ties say is right.
-pub spec fn are_exact(crossings: [Crossing], input: [Entry]) -> Bool {
+pub spec fn are_exact(crossings: [Crossing], blended: [Entry]) -> Bool {
   every crossing in crossings {
-    crossing.ties.size > 0 and every tie in crossing.ties { tie.is_exact(input, crossing.weight) }
+    crossing.ties.size > 0 and every tie in crossing.ties { tie.is_exact(blended, crossing.weight) }
   }
 }
 
 // A tie has just the items with some blend, which aren't all identical, and starts at the place
 // below all the higher blends.
-pub spec fn Tie.is_exact(self, input: [Entry], weight: Weight) -> Bool {
+pub spec fn Tie.is_exact(self, blended: [Entry], weight: Weight) -> Bool {
   item = @before.first() else return false
-  first = entry_of(input, item)
-  lists_tie(@before, input, first, weight, :just_below)
-    and lists_tie(@after, input, first, weight, :just_above)
-    and @place == count_above(input, first, weight)
-    and any entry in input {
+  first = entry_of(blended, item)
+  lists_tie(@before, blended, first, weight, :just_below)
+    and lists_tie(@after, blended, first, weight, :just_above)
+    and @place == count_above(blended, first, weight)
+    and any entry in blended {
       entry.blend(weight) == first.blend(weight) and entry.slope() != first.slope()
     }
 }
@@ -140,20 +142,20 @@ pub spec fn Tie.is_exact(self, input: [Entry], weight: Weight) -> Bool {
 // The items are all those that tie with a member, in their order on one side of the weight.
 pub spec fn lists_tie(
   items: [Size],
-  input: [Entry],
+  blended: [Entry],
   member: Entry,
   weight: Weight,
   side: Side,
 ) -> Bool {
   (every item in items {
-    has_item(input, item) and entry_of(input, item).blend(weight) == member.blend(weight)
+    has_item(blended, item) and entry_of(blended, item).blend(weight) == member.blend(weight)
   })
-    and (every entry in input {
+    and (every entry in blended {
       if entry.blend(weight) == member.blend(weight) { items.has(entry.index) }
     })
     and every lower in 0..items.size {
       every upper in 0..lower {
-        entry_of(input, items[upper]).is_ahead_of(entry_of(input, items[lower]), weight, side)
+        entry_of(blended, items[upper]).is_ahead_of(entry_of(blended, items[lower]), weight, side)
       }
     }
 }
@@ -172,10 +174,15 @@ pub spec fn go_top_down(crossings: [Crossing]) -> Bool {
 }
 
 // If items with different scores tie anywhere in the range, even at an end, some tie has both.
-pub spec fn has_every_tie(crossings: [Crossing], input: [Entry], from: Weight, to: Weight) -> Bool {
+pub spec fn has_every_tie(
+  crossings: [Crossing],
+  blended: [Entry],
+  from: Weight,
+  to: Weight,
+) -> Bool {
   every weight: Weight {
-    every a in input {
-      every b in input {
+    every a in blended {
+      every b in blended {
         if from.at_most(weight)
             and weight.at_most(to)
             and a.blend(weight) == b.blend(weight)
@@ -190,12 +197,12 @@ pub spec fn has_every_tie(crossings: [Crossing], input: [Entry], from: Weight, t
 // If one item is ahead at the start and the other at the end, some tie has both.
 pub spec fn has_every_reversal(
   crossings: [Crossing],
-  input: [Entry],
+  blended: [Entry],
   from: Weight,
   to: Weight,
 ) -> Bool {
-  every a in input {
-    every b in input {
+  every a in blended {
+    every b in blended {
       if a.blend(from) > b.blend(from) and a.blend(to) < b.blend(to) {
         meet(crossings, a.index, b.index)
       }

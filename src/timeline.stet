@@ -15,10 +15,10 @@ pub type Timeline {
   pub readonly first_order: List<Entry>,
   pub readonly turns: List<Turn>,
   snapshots: List<Snapshot>,
-  pub readonly input: ProofOnly<List<Entry>>,
+  pub readonly blended: ProofOnly<List<Entry>>,
 }
-  claim is_numbered(@input)
-  claim is_permutation(@first_order, @input) and is_turned_above(@first_order, @from, 0)
+  claim is_numbered(@blended)
+  claim is_permutation(@first_order, @blended) and is_turned_above(@first_order, @from, 0)
   claim @from.at_most(@to) and is_sweep(@first_order, @from, @turns, @to)
   claim is_turned_above(replayed(@first_order, @turns), @to, @first_order.size)
   claim every snapshot in @snapshots { snapshot.is_of(@first_order, @turns) }
@@ -48,25 +48,25 @@ pub spec fn Timeline.saved_entries(self) -> Int {
 
 pub fn Timeline.new(take entries: List<Entry>, from: Weight, to: Weight) -> Timeline {
   proved require from.at_most(to) and is_numbered(entries)
-  claim result.input == old entries and identical(result.from, from) and identical(result.to, to)
+  claim result.blended == old entries and identical(result.from, from) and identical(result.to, to)
 
-  spec input = entries
+  spec blended = entries
   sweep.sort_on_arrival(edit entries, from)
   turns = sweep.find_turns(entries, from, to)
   proof sweep.turns_fit(entries, from, turns, to)
   snapshots = take_snapshots(entries, turns)
-  Timeline { from, to, first_order: entries, turns, snapshots, input: proof_only(input) }
+  Timeline { from, to, first_order: entries, turns, snapshots, blended: proof_only(blended) }
 }
 
 // Sweeps the same range again, without the items that are leaving.
 pub fn Timeline.without(self, leaving: [Bool]) -> Timeline {
-  proved require every entry in @input { entry.index < leaving.size }
-  spec others = staying(@input, leaving)
-  claim result.input == others and identical(result.from, @from) and identical(result.to, @to)
+  proved require every entry in @blended { entry.index < leaving.size }
+  spec others = staying(@blended, leaving)
+  claim result.blended == others and identical(result.from, @from) and identical(result.to, @to)
 
-  proof permutation_filter(@first_order, @input, entry => leaving.get(entry.index) == false)
+  proof permutation_filter(@first_order, @blended, entry => leaving.get(entry.index) == false)
   swept = Timeline(leave_out(@first_order, leaving), @from, @to)
-  Timeline { ..swept, input: proof_only(others) }
+  Timeline { ..swept, blended: proof_only(others) }
 }
 
 fn take_snapshots(first_order: [Entry], turns: [Turn]) -> List<Snapshot> {
@@ -94,7 +94,7 @@ fn take_snapshots(first_order: [Entry], turns: [Turn]) -> List<Snapshot> {
 // The entries from the highest blend to the lowest, with ties in input order.
 pub fn Timeline.order_at(self, weight: Weight) -> List<Entry> {
   proved require @from.at_most(weight) and weight.at_most(@to)
-  claim is_permutation(result, @input) and is_settled(result, result.size, weight)
+  claim is_permutation(result, @blended) and is_settled(result, result.size, weight)
 
   passed = @turns.partition_point(turn => turn.weight.is_below(weight))
   proof sweep.ranked_between_turns(@first_order, @from, @turns, @to, passed, weight)
@@ -126,8 +126,8 @@ pub proof fn Timeline.turn_is_next(self, at: Int) {
   require 0 <= at < @turns.size
 
   spec (turn, order) = (@turns[at], replayed(@first_order, @turns[..at]))
-  claim is_next_turn(order, turn) and is_permutation(order, @input)
-  claim is_permutation(replayed(@first_order, @turns[..at + 1]), @input)
+  claim is_next_turn(order, turn) and is_permutation(order, @blended)
+  claim is_permutation(replayed(@first_order, @turns[..at + 1]), @blended)
   claim reached(@from, @turns[..at]).at_most(turn.weight)
   claim @from.at_most(turn.weight) and turn.weight.at_most(@to)
   claim if turn.weight.at_most(reached(@from, @turns[..at])) {

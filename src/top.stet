@@ -33,8 +33,8 @@ pub data Stay { item: Size, range: Range }
 
 // Returns every stay among the first `count` places, in the order that they begin.
 pub fn find_stays(timeline: Timeline, count: Size) -> List<Stay> {
-  claim are_exact(result, timeline.input, count, timeline.from, timeline.to)
-  claim are_tidy(result) and every stay in result { has_item(timeline.input, stay.item) }
+  claim are_exact(result, timeline.blended, count, timeline.from, timeline.to)
+  claim are_tidy(result) and every stay in result { has_item(timeline.blended, stay.item) }
 
   var roster = first_roster(timeline, count)
   spec var now = Instant { weight: timeline.from, when: :at }
@@ -58,11 +58,11 @@ pub fn find_stays(timeline: Timeline, count: Size) -> List<Stay> {
     }
 
     proof roster_reaches_tie(roster, timeline, count, now, arriving, turn)
-    tie = ties.describe(order, turn, timeline.input)
+    tie = ties.describe(order, turn, timeline.blended)
     seats = count - turn.start
     sorted = tie.before.sorted()
     holders = sorted[..seats]
-    proof tie_gives_seats(tie, sorted, order, turn, timeline.input, count)
+    proof tie_gives_seats(tie, sorted, order, turn, timeline.blended, count)
     if turn.weight != timeline.from {
       roster.hand_over(tie.before[..seats], holders, turn.weight, :at)
     }
@@ -84,7 +84,7 @@ fn first_roster(timeline: Timeline, count: Size) -> Roster {
   claim result.is_up_to_date(timeline, count, Instant { weight: timeline.from, when: :at })
 
   order = timeline.order_at(timeline.from)
-  proof first_order_shows_top(order, timeline.input, count, timeline.from)
+  proof first_order_shows_top(order, timeline.blended, count, timeline.from)
   var roster = Roster { last_weight: timeline.to }
   for place, entry in order.first_items(count) {
     invariant roster.is_sound(Instant { weight: timeline.from, when: :at })
@@ -210,7 +210,7 @@ pub spec fn has_stay_at(stays: [Stay], item: Size, weight: Weight) -> Bool {
 // An item has a stay at just those weights in the range at which it's among the top few.
 pub spec fn are_exact(
   stays: [Stay],
-  input: [Entry],
+  blended: [Entry],
   count: Size,
   from: Weight,
   to: Weight,
@@ -218,7 +218,9 @@ pub spec fn are_exact(
   every item: Size {
     every weight: Weight {
       has_stay_at(stays, item, weight)
-        == (from.at_most(weight) and weight.at_most(to) and is_top(input, count, item, weight, :at))
+        == (from.at_most(weight)
+          and weight.at_most(to)
+          and is_top(blended, count, item, weight, :at))
     }
   }
 }

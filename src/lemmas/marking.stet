@@ -73,7 +73,7 @@ pub proof fn screenings_agree(
 
 pub proof fn markings_agree(a: Marking, b: Marking, remaining: [Entry], scales: (Scale, Scale)?) {
   require a.is_for(remaining, scales), b.is_for(remaining, scales)
-  claim a.ends == b.ends and a.entries == b.entries
+  claim a.ends == b.ends and a.blended == b.blended
   claim scales is none or a.denominator == b.denominator
 
   if scales is not none {

@@ -2,9 +2,9 @@ part of proved
 
 // What's ranked is the remaining items' marks, over some one denominator.
 spec fn ranks_marks_of(ranking: Ranking, request: Request) -> Bool {
-  ranking.entries().size == request.items.size
-    and (every item: Size { has_item(ranking.ranked(), item) == request.keeps(item) })
-    and every entry in ranking.ranked() {
+  ranking.scored().size == request.items.size
+    and (every item: Size { has_item(ranking.blended(), item) == request.keeps(item) })
+    and every entry in ranking.blended() {
       entry.index < request.items.size
         and has_marks_of(entry, request.items[entry.index], ranking.ends(), ranking.denominator())
     }
@@ -16,7 +16,7 @@ spec fn has_marks_of(entry: Entry, item: Item, ends: (Ends?, Ends?), denominator
 }
 
 proof fn scales_give_marks(ranking: Ranking, request: Request) {
-  require are_scores_of(ranking.entries(), request.items),
+  require are_scores_of(ranking.scored(), request.items),
     ranking.scales() == (request.first, request.second),
     ranking.withdrawn() == request.withdrawn
   claim ranks_marks_of(ranking, request)
@@ -49,8 +49,8 @@ proof fn marks_blend_alike(ranking: Ranking, request: Request, weight: Weight) {
   require ranks_marks_of(ranking, request)
 
   spec (items, ends) = (request.items, ranking.ends())
-  claim every a in ranking.ranked() {
-    every b in ranking.ranked() {
+  claim every a in ranking.blended() {
+    every b in ranking.blended() {
       (a.blend(weight) > b.blend(weight))
         == (marked_blend(items[a.index], ends, weight) > marked_blend(items[b.index], ends, weight))
     }

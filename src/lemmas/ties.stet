@@ -23,14 +23,14 @@ spec fn keeps_meetings(earlier: [Crossing], later: [Crossing]) -> Bool {
   }
 }
 
-// An order has each entry of the input, once.
-pub proof fn order_has_the_input(order: [Entry], input: [Entry]) {
-  require is_numbered(input), is_permutation(order, input)
+// An order has each blended entry, once.
+pub proof fn order_has_each_entry(order: [Entry], blended: [Entry]) {
+  require is_numbered(blended), is_permutation(order, blended)
   claim every entry in order {
-    has_item(input, entry.index) and entry_of(input, entry.index) == entry
+    has_item(blended, entry.index) and entry_of(blended, entry.index) == entry
   }
 
-  claim every entry in input { order.has(entry) }
+  claim every entry in blended { order.has(entry) }
   claim order.all_distinct(entry => entry.index)
 }
 
@@ -38,10 +38,10 @@ pub proof fn sorting_lists_a_tie(
   sorted: [Entry],
   order: [Entry],
   turn: Turn,
-  input: [Entry],
+  blended: [Entry],
   side: Side,
 ) {
-  require is_numbered(input), is_permutation(order, input), is_whole_tie(order, turn)
+  require is_numbered(blended), is_permutation(order, blended), is_whole_tie(order, turn)
   require is_permutation(sorted, order[turn.start..turn.end])
   require every lower in 0..sorted.size {
     every upper in 0..lower {
@@ -49,37 +49,37 @@ pub proof fn sorting_lists_a_tie(
     }
   }
 
-  claim lists_tie(sorted.map(entry => entry.index), input, order[turn.start], turn.weight, side)
+  claim lists_tie(sorted.map(entry => entry.index), blended, order[turn.start], turn.weight, side)
 
   permutation_distinct(sorted, order[turn.start..turn.end], entry => entry.index)
 }
 
-pub proof fn tie_starts_below_higher_blends(order: [Entry], turn: Turn, input: [Entry]) {
-  require is_permutation(order, input), is_whole_tie(order, turn)
-  claim count_above(input, order[turn.start], turn.weight) == turn.start
+pub proof fn tie_starts_below_higher_blends(order: [Entry], turn: Turn, blended: [Entry]) {
+  require is_permutation(order, blended), is_whole_tie(order, turn)
+  claim count_above(blended, order[turn.start], turn.weight) == turn.start
 
   member = order[turn.start]
   prove count_above(order[..turn.start], member, turn.weight) == turn.start
 }
 
-proof fn described_tie_is_exact(tie: Tie, order: [Entry], turn: Turn, input: [Entry]) {
-  require is_numbered(input), is_permutation(order, input), is_next_turn(order, turn)
+proof fn described_tie_is_exact(tie: Tie, order: [Entry], turn: Turn, blended: [Entry]) {
+  require is_numbered(blended), is_permutation(order, blended), is_next_turn(order, turn)
   require tie.place == turn.start
-  require lists_tie(tie.before, input, order[turn.start], turn.weight, :just_below)
-  require lists_tie(tie.after, input, order[turn.start], turn.weight, :just_above)
-  claim tie.is_exact(input, turn.weight)
+  require lists_tie(tie.before, blended, order[turn.start], turn.weight, :just_below)
+  require lists_tie(tie.after, blended, order[turn.start], turn.weight, :just_above)
+  claim tie.is_exact(blended, turn.weight)
   claim every place in turn.start..turn.end { tie.before.has(order[place].index) }
 
-  order_has_the_input(order, input)
-  tie_starts_below_higher_blends(order, turn, input)
+  order_has_each_entry(order, blended)
+  tie_starts_below_higher_blends(order, turn, blended)
 }
 
-proof fn equal_weights_tie_alike(tie: Tie, input: [Entry], weight: Weight, equal: Weight) {
-  require tie.is_exact(input, weight), weight.at_most(equal), equal.at_most(weight)
-  claim tie.is_exact(input, equal)
+proof fn equal_weights_tie_alike(tie: Tie, blended: [Entry], weight: Weight, equal: Weight) {
+  require tie.is_exact(blended, weight), weight.at_most(equal), equal.at_most(weight)
+  claim tie.is_exact(blended, equal)
 
-  first = entry_of(input, tie.before[0])
-  prove every entry in input {
+  first = entry_of(blended, tie.before[0])
+  prove every entry in blended {
     (entry.blend(weight) > first.blend(weight)) == (entry.blend(equal) > first.blend(equal))
       and (entry.blend(weight) == first.blend(weight)) == (entry.blend(equal) == first.blend(equal))
   } by {
@@ -105,7 +105,7 @@ proof fn turn_is_accounted_for(
 
 proof fn last_order_shows_every_reversal(timeline: Timeline, crossings: [Crossing]) {
   require accounts_for(crossings, replayed(timeline.first_order, timeline.turns), timeline.from)
-  claim has_every_reversal(crossings, timeline.input, timeline.from, timeline.to)
+  claim has_every_reversal(crossings, timeline.blended, timeline.from, timeline.to)
 
   sweep.replay_keeps_entries(timeline.first_order, timeline.turns)
 }
@@ -113,11 +113,11 @@ proof fn last_order_shows_every_reversal(timeline: Timeline, crossings: [Crossin
 // Of two entries that tie in the range, the steeper one starts below and ends above.
 proof fn last_order_shows_every_tie(timeline: Timeline, crossings: [Crossing]) {
   require accounts_for(crossings, replayed(timeline.first_order, timeline.turns), timeline.from)
-  claim has_every_tie(crossings, timeline.input, timeline.from, timeline.to)
+  claim has_every_tie(crossings, timeline.blended, timeline.from, timeline.to)
 
   sweep.replay_keeps_entries(timeline.first_order, timeline.turns)
   order = replayed(timeline.first_order, timeline.turns)
-  permutation_has_same_items(order, timeline.input)
+  permutation_has_same_items(order, timeline.blended)
   prove every weight: Weight {
     every lower in 0..order.size {
       every upper in 0..lower {

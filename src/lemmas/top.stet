@@ -6,27 +6,29 @@ spec fn Instant.side(self) -> Side {
 
 // The stays are right for every weight before `now`, and the current items are right at `now`.
 spec fn Roster.is_up_to_date(self, timeline: Timeline, count: Size, now: Instant) -> Bool {
-  @is_right_before(timeline, count, now) and @has_top(timeline.input, count, now.weight, now.side())
+  @is_right_before(timeline, count, now)
+    and @has_top(timeline.blended, count, now.weight, now.side())
 }
 
 spec fn Roster.is_right_before(self, timeline: Timeline, count: Size, now: Instant) -> Bool {
   identical(@last_weight, timeline.to)
     and timeline.from.at_most(now.weight)
     and @is_sound(now)
-    and (every stay in @stays { has_item(timeline.input, stay.item) })
+    and (every stay in @stays { has_item(timeline.blended, stay.item) })
     and every item: Size {
       every weight: Weight {
         if is_past(weight, now) {
           has_stay_at(@stays, item, weight)
-            == (timeline.from.at_most(weight) and is_top(timeline.input, count, item, weight, :at))
+            == (timeline.from.at_most(weight)
+              and is_top(timeline.blended, count, item, weight, :at))
         }
       }
     }
 }
 
-spec fn Roster.has_top(self, input: [Entry], count: Size, weight: Weight, side: Side) -> Bool {
+spec fn Roster.has_top(self, blended: [Entry], count: Size, weight: Weight, side: Side) -> Bool {
   every item: Size {
-    @current.has(item) == is_top(input, count, item, weight, side)
+    @current.has(item) == is_top(blended, count, item, weight, side)
   }
 }
 
@@ -51,16 +53,18 @@ proof fn order_still_stands(
   claim stands_since(turned(order, turn), count, now, from, to)
 }
 
-proof fn first_order_shows_top(order: [Entry], input: [Entry], count: Size, weight: Weight) {
-  require is_numbered(input), is_permutation(order, input), is_settled(order, order.size, weight)
+proof fn first_order_shows_top(order: [Entry], blended: [Entry], count: Size, weight: Weight) {
+  require is_numbered(blended),
+    is_permutation(order, blended),
+    is_settled(order, order.size, weight)
   claim order.all_distinct(entry => entry.index)
   claim every item: Size {
-    is_top(input, count, item, weight, :at)
+    is_top(blended, count, item, weight, :at)
       == any place in 0..min(count, order.size) { order[place].index == item }
   }
 
-  prove every place, entry in order { places.place_of(input, entry, weight, :at) == place } by {
-    places.sorted_order_shows_places(order, input, weight, place)
+  prove every place, entry in order { places.place_of(blended, entry, weight, :at) == place } by {
+    places.sorted_order_shows_places(order, blended, weight, place)
   }
 }
 
@@ -74,27 +78,27 @@ proof fn current_items_are_top(
   next: (Weight, Side),
   weight: Weight,
 ) {
-  require roster.has_top(timeline.input, count, now.weight, now.side()),
-    is_permutation(order, timeline.input)
+  require roster.has_top(timeline.blended, count, now.weight, now.side()),
+    is_permutation(order, timeline.blended)
   require stands_since(order, count, now, timeline.from, timeline.to),
     is_cut(order, count, next.0, next.1)
   require not next.0.at_most(now.weight), next.0.at_most(timeline.to)
   require not is_past(weight, now), weight.at_most(next.0)
   claim if next.1 is :just_above or not next.0.at_most(weight) {
-    roster.has_top(timeline.input, count, weight, :at)
+    roster.has_top(timeline.blended, count, weight, :at)
   }
 
-  claim roster.has_top(timeline.input, count, next.0, next.1)
+  claim roster.has_top(timeline.blended, count, next.0, next.1)
 
   low: (Weight, Side) = (now.weight, if now.when is :at { :just_below } else { :just_above })
   if now.when is :at {
     places.cut_holds_between(order, count, low, now.weight, next)
   }
 
-  places.same_cut_same_top(order, timeline.input, count, (now.weight, now.side()), next)
+  places.same_cut_same_top(order, timeline.blended, count, (now.weight, now.side()), next)
   if next.1 is :just_above or not next.0.at_most(weight) {
     places.cut_holds_between(order, count, low, weight, next)
-    places.same_cut_same_top(order, timeline.input, count, (weight, :at), next)
+    places.same_cut_same_top(order, timeline.blended, count, (weight, :at), next)
   }
 }
 
@@ -106,7 +110,7 @@ proof fn roster_reaches_tie(
   order: [Entry],
   turn: Turn,
 ) {
-  require roster.is_up_to_date(timeline, count, now), is_permutation(order, timeline.input)
+  require roster.is_up_to_date(timeline, count, now), is_permutation(order, timeline.blended)
   require stands_since(order, count, now, timeline.from, timeline.to)
   require is_next_turn(order, turn), turn.start < count < turn.end
   require now.weight.at_most(turn.weight), turn.weight.at_most(timeline.to)
@@ -114,9 +118,9 @@ proof fn roster_reaches_tie(
   spec next = Instant { weight: turn.weight, when: :at }
   claim roster.is_right_before(timeline, count, next)
   claim if turn.weight.at_most(timeline.from) {
-    roster.has_top(timeline.input, count, turn.weight, :at)
+    roster.has_top(timeline.blended, count, turn.weight, :at)
   } else {
-    roster.has_top(timeline.input, count, turn.weight, :just_below)
+    roster.has_top(timeline.blended, count, turn.weight, :just_below)
       and is_quiet_at(roster.stays, next)
   }
 
@@ -125,9 +129,9 @@ proof fn roster_reaches_tie(
     prove not is_cut(order, count, now.weight, :just_above)
     roster_stays_sound(roster, now, next)
     prove every item: Size {
-      roster.current.has(item) == is_top(timeline.input, count, item, turn.weight, :at)
+      roster.current.has(item) == is_top(timeline.blended, count, item, turn.weight, :at)
     } by {
-      places.same_weight_same_top(timeline.input, count, item, now.weight, turn.weight)
+      places.same_weight_same_top(timeline.blended, count, item, now.weight, turn.weight)
     }
   } else {
     roster_stays_sound(roster, now, next)
@@ -144,7 +148,7 @@ proof fn roster_reaches_tie(
       every weight: Weight {
         if is_past(weight, next) and not is_past(weight, now) {
           has_stay_at(roster.stays, item, weight)
-            == is_top(timeline.input, count, item, weight, :at)
+            == is_top(timeline.blended, count, item, weight, :at)
         }
       }
     } by {
@@ -165,12 +169,13 @@ proof fn roster_leaves_weight(roster: Roster, timeline: Timeline, count: Size, a
   prove every item: Size {
     every weight: Weight {
       if is_past(weight, next) and not is_past(weight, now) {
-        has_stay_at(roster.stays, item, weight) == is_top(timeline.input, count, item, weight, :at)
+        has_stay_at(roster.stays, item, weight)
+          == is_top(timeline.blended, count, item, weight, :at)
       }
     }
   } by {
     current_items_stay(roster, now, item, weight)
-    places.same_weight_same_top(timeline.input, count, item, at, weight)
+    places.same_weight_same_top(timeline.blended, count, item, at, weight)
   }
 }
 
@@ -183,7 +188,7 @@ proof fn roster_reaches_end(roster: Roster, timeline: Timeline, count: Size, now
     timeline.from,
     timeline.to,
   )
-  claim are_exact(roster.stays, timeline.input, count, timeline.from, timeline.to)
+  claim are_exact(roster.stays, timeline.blended, count, timeline.from, timeline.to)
 
   order = replayed(timeline.first_order, timeline.turns)
   sweep.replay_keeps_entries(timeline.first_order, timeline.turns)
@@ -191,14 +196,14 @@ proof fn roster_reaches_end(roster: Roster, timeline: Timeline, count: Size, now
     every weight: Weight {
       if not is_past(weight, now) {
         has_stay_at(roster.stays, item, weight)
-          == (weight.at_most(timeline.to) and is_top(timeline.input, count, item, weight, :at))
+          == (weight.at_most(timeline.to) and is_top(timeline.blended, count, item, weight, :at))
       }
     }
   } by {
     current_items_stay(roster, now, item, weight)
     if weight.at_most(timeline.to) {
       if timeline.to.at_most(now.weight) {
-        places.same_weight_same_top(timeline.input, count, item, now.weight, weight)
+        places.same_weight_same_top(timeline.blended, count, item, now.weight, weight)
       } else {
         current_items_are_top(
           roster,
@@ -217,7 +222,7 @@ proof fn roster_reaches_end(roster: Roster, timeline: Timeline, count: Size, now
 // The top few on one side of a tie are those with a higher blend, and the ones given a seat.
 spec fn are_seated(
   items: [Size],
-  input: [Entry],
+  blended: [Entry],
   count: Size,
   member: Entry,
   weight: Weight,
@@ -225,12 +230,13 @@ spec fn are_seated(
 ) -> Bool {
   items.all_distinct(item => item)
     and (every item in items {
-      has_item(input, item) and entry_of(input, item).blend(weight) == member.blend(weight)
+      has_item(blended, item) and entry_of(blended, item).blend(weight) == member.blend(weight)
     })
     and every item: Size {
-      is_top(input, count, item, weight, side)
+      is_top(blended, count, item, weight, side)
         == (items.has(item)
-          or (has_item(input, item) and entry_of(input, item).blend(weight) > member.blend(weight)))
+          or (has_item(blended, item)
+            and entry_of(blended, item).blend(weight) > member.blend(weight)))
     }
 }
 
@@ -239,25 +245,25 @@ proof fn tie_gives_seats(
   sorted: [Size],
   order: [Entry],
   turn: Turn,
-  input: [Entry],
+  blended: [Entry],
   count: Size,
 ) {
-  require is_numbered(input), is_permutation(order, input), sweep.is_whole_tie(order, turn)
+  require is_numbered(blended), is_permutation(order, blended), sweep.is_whole_tie(order, turn)
   require turn.start < count < turn.end
   require tie.before.size == turn.end - turn.start, tie.after.size == tie.before.size
-  require lists_tie(tie.before, input, order[turn.start], turn.weight, :just_below)
-  require lists_tie(tie.after, input, order[turn.start], turn.weight, :just_above)
+  require lists_tie(tie.before, blended, order[turn.start], turn.weight, :just_below)
+  require lists_tie(tie.after, blended, order[turn.start], turn.weight, :just_above)
   require is_permutation(sorted, tie.before), sorted.sorted((a, b) => a < b)
 
   spec (member, seats) = (order[turn.start], count - turn.start)
-  claim are_seated(tie.before[..seats], input, count, member, turn.weight, :just_below)
-  claim are_seated(sorted[..seats], input, count, member, turn.weight, :at)
-  claim are_seated(tie.after[..seats], input, count, member, turn.weight, :just_above)
+  claim are_seated(tie.before[..seats], blended, count, member, turn.weight, :just_below)
+  claim are_seated(sorted[..seats], blended, count, member, turn.weight, :at)
+  claim are_seated(tie.after[..seats], blended, count, member, turn.weight, :just_above)
 
-  ties.tie_starts_below_higher_blends(order, turn, input)
-  places.tie_decides_top(tie.before, input, member, turn.weight, :just_below, seats)
-  places.tie_decides_top(sorted, input, member, turn.weight, :at, seats)
-  places.tie_decides_top(tie.after, input, member, turn.weight, :just_above, seats)
+  ties.tie_starts_below_higher_blends(order, turn, blended)
+  places.tie_decides_top(tie.before, blended, member, turn.weight, :just_below, seats)
+  places.tie_decides_top(sorted, blended, member, turn.weight, :at, seats)
+  places.tie_decides_top(tie.after, blended, member, turn.weight, :just_above, seats)
 }
 
 pub proof fn ranges_match_stays(stays: [Stay], item: Size) {
