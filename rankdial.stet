@@ -16,6 +16,7 @@ import ./src/ties
 import ./src/timeline { Timeline }
 import ./src/top
 import ./src/weight as weights
+import ./src/withdrawal as withdrawals { Withdrawal }
 
 pub type Weight = weights.Weight
 pub type InvalidWeight = weights.InvalidWeight
@@ -32,6 +33,7 @@ pub type EqualEnds = scale.EqualEnds
 pub type Marks = marking.Marks
 pub type RuledOut = marking.RuledOut
 pub type ScalesTooLong = marking.ScalesTooLong
+pub type UnknownItem = withdrawals.UnknownItem
 
 // An item's index and scores. Callers only need this in proofs.
 pub type Entry = entry.Entry
@@ -65,14 +67,6 @@ pub data OutsideRange { weight: Weight, from: Weight, to: Weight }
 OutsideRange is Shown {
   fn text(self) -> Text {
     "the ranking covers weights from {@from} to {@to}, and not {@weight}"
-  }
-}
-
-pub data UnknownItem { index: Int, item_count: Size }
-
-UnknownItem is Shown {
-  fn text(self) -> Text {
-    "there's no item {@index} in a list of {@item_count.with_noun("item", "items")}"
   }
 }
 
@@ -220,40 +214,17 @@ pub fn Ranking.withdraw_all(self, items: [Int]) -> Ranking fails UnknownItem | S
     identical(result.bounds(), @bounds()) and result.withdrawn() == withdrawn
   }
 
-  leaving = select(items, @item_count())
-  proof marking.withdrawal_moves_items(@scored, @scales(), @withdrawals, items, leaving)
+  withdrawal = Withdrawal(items, @item_count())
+  proof marking.withdrawal_moves_items(@scored, @scales(), @withdrawals, items)
   proof marking.every_item_is_in_one_list(@scored, @scales(), withdrawn)
-  marked = @marking.without(leaving, proof_only(verdicts_on(@scored, @scales(), @withdrawals)))
+  marked = @marking.after(withdrawal, proof_only(verdicts_on(@scored, @scales(), @withdrawals)))
   timeline = if marked.scales is none {
-    @timeline.without(leaving)
+    @timeline.after(withdrawal)
   } else {
     Timeline(marked.blended, @timeline.from, @timeline.to)
   }
 
   Ranking { scored: @scored, withdrawals: proof_only(withdrawn), timeline, marking: marked }
-}
-
-// Returns, at each item's index, whether it's one of these.
-fn select(items: [Int], item_count: Size) -> List<Bool> fails UnknownItem {
-  spec unknown = items.first_where(item => not (0 <= item < item_count))
-
-  claim fails == (unknown is not none)
-  claim if fails UnknownItem(refusal) {
-    refusal.index == unknown and refusal.item_count == item_count
-  }
-
-  claim if succeeds {
-    result.size == item_count
-      and every item, is_selected in result { is_selected == items.has(item) }
-  }
-
-  var selected = List.filled(item_count, false)
-  for item in items {
-    if item < 0 or item >= item_count { fail UnknownItem { index: item, item_count } }
-    selected[item] = true
-  }
-
-  selected
 }
 
 // The number of items in the whole list.

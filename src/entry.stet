@@ -59,18 +59,6 @@ pub spec fn entry_of(entries: [Entry], item: Int) -> Entry {
   entries.get(position_of(entries, item)) else Entry { index: 0, first: 0, second: 0 }
 }
 
-// The entries that are left after a withdrawal. `leaving` says, at each item's index, if it goes.
-pub fn leave_out(entries: [Entry], leaving: [Bool]) -> List<Entry> {
-  proved require every entry in entries { entry.index < leaving.size }
-  claim result == staying(entries, leaving)
-
-  entries.filter(entry => not leaving[entry.index])
-}
-
-pub spec fn staying(entries: [Entry], leaving: [Bool]) -> [Entry] {
-  entries.filter(entry => leaving.get(entry.index) == false)
-}
-
 // Whether this entry has the higher blend. A blend can overflow an i128, so this weighs the lead in
 // one score against the deficit in the other.
 pub fn Entry.outscores(self, other: Entry, weight: Weight) -> Bool {

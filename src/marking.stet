@@ -1,12 +1,13 @@
 // Rules out the items that miss a stated worst or are withdrawn, and turns the others' scores into
 // marks.
 import ./divisors { least_common_multiple }
-import ./entry { Entry, is_numbered, leave_out, staying }
+import ./entry { Entry, is_numbered }
 import ./scale {
   Ends, EqualEnds, Mark, Scale, are_ends, check_ends, find_ends, has_equal_ends, in_lowest_terms,
   is_denominator, is_fraction, is_mark, length, longest_step, mark_numerator, misses, rules_out,
   steps_give_denominators,
 }
+import ./withdrawal { Withdrawal, remaining_after }
 
 part lemmas/marking
 
@@ -80,54 +81,56 @@ pub fn Marking.new(scored: [Entry], first: Scale, second: Scale) -> Marking
   put_on_scales(remaining, ruled_out, first, second)
 }
 
-// Rules out the items that are leaving, and marks the rest again. If a fitted end moves, the new
+// Rules out the withdrawn items, and marks the rest again. If a fitted end moves, the new
 // marks may be over the limit. For the proof, `verdicts` has every item's reasons so far.
-pub fn Marking.without(self, leaving: [Bool], verdicts: ProofOnly<List<RuledOut>>) -> Marking
+pub fn Marking.after(self, withdrawal: Withdrawal, verdicts: ProofOnly<List<RuledOut>>) -> Marking
     fails ScalesTooLong {
-  proved require verdicts.size == leaving.size and lists_reasons(@ruled_out, verdicts)
-  proved require every entry in @blended { entry.index < leaving.size }
+  proved require verdicts.size == withdrawal.flags.size and lists_reasons(@ruled_out, verdicts)
+  proved require every entry in @blended { entry.index < withdrawal.flags.size }
 
-  spec others = staying(@remaining, leaving)
+  spec remaining = remaining_after(@remaining, withdrawal.items)
   claim if succeeds {
-    result.scales == @scales and result.ruled_out == listed_after(verdicts, leaving)
+    result.scales == @scales and result.ruled_out == listed_after(verdicts, withdrawal.items)
   }
 
-  claim if succeeds { result.is_for(others, @scales) }
+  claim if succeeds { result.is_for(remaining, @scales) }
   claim if fails ScalesTooLong(refusal) {
-    @scales is some((first, second)) and refusal.is_for(others, first, second)
+    @scales is some((first, second)) and refusal.is_for(remaining, first, second)
   }
 
   claim if fails {
-    has_fitted_scale(@scales) and any entry in @blended { leaving[entry.index] }
+    has_fitted_scale(@scales) and any entry in @blended { withdrawal.items.has(entry.index) }
   }
 
-  ruled_out = with_withdrawals(@ruled_out, leaving, verdicts)
+  ruled_out = with_withdrawals(@ruled_out, withdrawal, verdicts)
   (first, second) = @scales else return Marking { ..Marking.empty(), ruled_out }
-  prove if (every entry in @blended { not leaving[entry.index] }) { others == @remaining }
+  prove if (every entry in @blended { not withdrawal.items.has(entry.index) }) {
+    remaining == @remaining
+  }
 
-  proof fewer_marks_keep_denominator(@denominator, @ends, @remaining, others)
-  put_on_scales(leave_out(@remaining, leaving), ruled_out, first, second)
+  proof fewer_marks_keep_denominator(@denominator, @ends, @remaining, remaining)
+  put_on_scales(withdrawal.remaining(@remaining), ruled_out, first, second)
 }
 
-// Merges the leaving items into the list, where each keeps any reasons that it had.
+// Merges the withdrawn items into the list, where each keeps any reasons that it had.
 fn with_withdrawals(
   ruled_out: [RuledOut],
-  leaving: [Bool],
+  withdrawal: Withdrawal,
   verdicts: ProofOnly<List<RuledOut>>,
 ) -> List<RuledOut> {
-  proved require verdicts.size == leaving.size and lists_reasons(ruled_out, verdicts)
-  claim result == listed_after(verdicts, leaving)
+  proved require verdicts.size == withdrawal.flags.size and lists_reasons(ruled_out, verdicts)
+  claim result == listed_after(verdicts, withdrawal.items)
 
   var listed = List<RuledOut>(), next: Size = 0
-  for item, is_leaving in leaving {
-    invariant listed == listed_after(verdicts[..item], leaving)
+  for item, is_withdrawn in withdrawal.flags {
+    invariant listed == listed_after(verdicts[..item], withdrawal.items)
     invariant next == verdicts[..item].filter(has_reason).size
 
     proof listed_in_turn(ruled_out, verdicts, item)
     if ruled_out.get(next) is some(out) and out.item == item {
-      listed.push(RuledOut { ..out, withdrawn: out.withdrawn or is_leaving })
+      listed.push(RuledOut { ..out, withdrawn: out.withdrawn or is_withdrawn })
       next += 1
-    } else if is_leaving {
+    } else if is_withdrawn {
       listed.push(RuledOut { item, by_first: false, by_second: false, withdrawn: true })
     }
   }

@@ -23,8 +23,8 @@ test "an item that one score rules out doesn't move the other's ends" {
 test "a withdrawal fits the scales again, and lists the item in input order" {
   items = scored([(99, 0), (9, 2), (5, 1), (2, 2), (99, 0)])
   original = Marking(items, :fitted(:lower_is_better), :stated(1, 2))
-  leaving = [false, true, false, false, false]
-  marking = original.without(leaving, proof_only(verdicts_on(items, original.scales, [])))
+  withdrawal = Withdrawal([1], items.size)
+  marking = original.after(withdrawal, proof_only(verdicts_on(items, original.scales, [])))
   expect marking.ruled_out.map(out => (out.item, out.withdrawn))
     == [(0, false), (1, true), (4, false)]
   expect marking.ends.0 == Ends { worst: 5, best: 2 } and marking.denominator == 1

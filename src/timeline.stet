@@ -1,9 +1,10 @@
 // Remembers a sweep, and recovers the order at any weight from it.
-import ./entry { Entry, is_numbered, leave_out, staying }
+import ./entry { Entry, is_numbered }
 import ./sweep {
   Turn, is_next_turn, is_ranked, is_sweep, is_turned_above, reached, replayed, turned_places,
 }
 import ./weight { Weight }
+import ./withdrawal { Withdrawal, remaining_after }
 
 // A snapshot is saved once the turns since the last one have moved this many times as many entries
 // as there are items. So snapshots grow only as the ties do, and a replay takes linear time.
@@ -46,27 +47,39 @@ pub spec fn Timeline.saved_entries(self) -> Int {
   @first_order.size + @snapshots.sum(snapshot => snapshot.order.size)
 }
 
-pub fn Timeline.new(take entries: List<Entry>, from: Weight, to: Weight) -> Timeline {
-  proved require from.at_most(to) and is_numbered(entries)
-  claim result.blended == old entries and identical(result.from, from) and identical(result.to, to)
+pub fn Timeline.new(take blended: List<Entry>, from: Weight, to: Weight) -> Timeline {
+  proved require from.at_most(to) and is_numbered(blended)
+  claim result.blended == old blended and identical(result.from, from) and identical(result.to, to)
 
-  spec blended = entries
-  sweep.sort_on_arrival(edit entries, from)
-  turns = sweep.find_turns(entries, from, to)
-  proof sweep.turns_fit(entries, from, turns, to)
-  snapshots = take_snapshots(entries, turns)
-  Timeline { from, to, first_order: entries, turns, snapshots, blended: proof_only(blended) }
+  sort_and_sweep(proof_only(blended), blended, from, to)
 }
 
-// Sweeps the same range again, without the items that are leaving.
-pub fn Timeline.without(self, leaving: [Bool]) -> Timeline {
-  proved require every entry in @blended { entry.index < leaving.size }
-  spec others = staying(@blended, leaving)
-  claim result.blended == others and identical(result.from, @from) and identical(result.to, @to)
+// Sweeps the same range again, for a withdrawal that leaves the other entries as they are. It takes
+// them from `first_order`, so no copy has to be kept in input order, and they're quick to sort.
+pub fn Timeline.after(self, withdrawal: Withdrawal) -> Timeline {
+  proved require every entry in @blended { entry.index < withdrawal.flags.size }
+  spec remaining = remaining_after(@blended, withdrawal.items)
+  claim result.blended == remaining and identical(result.from, @from) and identical(result.to, @to)
 
-  proof permutation_filter(@first_order, @blended, entry => leaving.get(entry.index) == false)
-  swept = Timeline(leave_out(@first_order, leaving), @from, @to)
-  Timeline { ..swept, blended: proof_only(others) }
+  proof permutation_filter(@first_order, @blended, entry => not withdrawal.items.has(entry.index))
+  sort_and_sweep(proof_only(remaining), withdrawal.remaining(@first_order), @from, @to)
+}
+
+// `order` has the blended entries, in any order.
+fn sort_and_sweep(
+  blended: ProofOnly<List<Entry>>,
+  take order: List<Entry>,
+  from: Weight,
+  to: Weight,
+) -> Timeline {
+  proved require from.at_most(to) and is_numbered(blended) and is_permutation(order, blended)
+  claim result.blended == blended and identical(result.from, from) and identical(result.to, to)
+
+  sweep.sort_on_arrival(edit order, from)
+  turns = sweep.find_turns(order, from, to)
+  proof sweep.turns_fit(order, from, turns, to)
+  snapshots = take_snapshots(order, turns)
+  Timeline { from, to, first_order: order, turns, snapshots, blended }
 }
 
 fn take_snapshots(first_order: [Entry], turns: [Turn]) -> List<Snapshot> {

@@ -13,10 +13,10 @@ spec fn lists_reasons(ruled_out: [RuledOut], verdicts: [RuledOut]) -> Bool {
     and every item, verdict in verdicts { verdict.item == item }
 }
 
-// The verdicts that have a reason, once the leaving items are withdrawn.
-spec fn listed_after(verdicts: [RuledOut], leaving: [Bool]) -> [RuledOut] {
+// The verdicts that have a reason, once these items are withdrawn.
+spec fn listed_after(verdicts: [RuledOut], items: [Int]) -> [RuledOut] {
   verdicts
-    .map(each => RuledOut { ..each, withdrawn: each.withdrawn or leaving.get(each.item) == true })
+    .map(each => RuledOut { ..each, withdrawn: each.withdrawn or items.has(each.item) })
     .filter(has_reason)
 }
 
@@ -27,23 +27,21 @@ proof fn listed_in_turn(ruled_out: [RuledOut], verdicts: [RuledOut], item: Size)
   claim if has_reason(verdicts[item]) { next == verdicts[item] } else { next?.item != item }
 }
 
-// Moving the leaving items from one list to the other gives what screening them all again would.
+// Moving these items from one list to the other gives what screening them all again would.
 pub proof fn withdrawal_moves_items(
   scored: [Entry],
   scales: (Scale, Scale)?,
   earlier: [Int],
   items: [Int],
-  leaving: [Bool],
 ) {
-  require every entry in scored { leaving.get(entry.index) == items.has(entry.index) }
-
   spec all = earlier + items
-  claim remaining_of(scored, scales, all) == staying(remaining_of(scored, scales, earlier), leaving)
+  claim remaining_of(scored, scales, all)
+    == remaining_after(remaining_of(scored, scales, earlier), items)
   claim ruled_out_of(scored, scales, all)
-    == listed_after(verdicts_on(scored, scales, earlier), leaving)
+    == listed_after(verdicts_on(scored, scales, earlier), items)
 
   if scored.size > 0 {
-    withdrawal_moves_items(scored[..scored.size - 1], scales, earlier, items, leaving)
+    withdrawal_moves_items(scored[..scored.size - 1], scales, earlier, items)
   }
 }
 
