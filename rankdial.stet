@@ -9,9 +9,10 @@ pub module
 must not panic
 must terminate
 
-import ./src/entry { entry_of, has_item, position_of }
-import ./src/marking { Marking, remaining_of, ruled_out_of, verdicts_on }
-import ./src/scale { has_equal_ends }
+import ./src/entry { entry_of, has_item, position_of, score }
+import ./src/marking as markings { Marking, are_both_ends, are_fractions_of, has_fitted_scale }
+import ./src/scale { check_ends, has_equal_ends }
+import ./src/screening as screenings { Screening, remaining_of, ruled_out_of }
 import ./src/ties
 import ./src/timeline { Timeline }
 import ./src/top
@@ -30,31 +31,26 @@ pub type Ends = scale.Ends
 pub type Mark = scale.Mark
 pub type Score = scale.Score
 pub type EqualEnds = scale.EqualEnds
-pub type Marks = marking.Marks
-pub type RuledOut = marking.RuledOut
-pub type ScalesTooLong = marking.ScalesTooLong
+pub type Marks = markings.Marks
+pub type RuledOut = screenings.RuledOut
+pub type ScalesTooLong = markings.ScalesTooLong
 pub type UnknownItem = withdrawals.UnknownItem
 
 // An item's index and scores. Callers only need this in proofs.
 pub type Entry = entry.Entry
 
-// The order of some items at every weight in a range.
-pub type Ranking {
-  timeline: Timeline,
-  marking: Marking,
-  scored: ProofOnly<List<Entry>>,
-  withdrawals: ProofOnly<List<Int>> = proof_only([]),
-}
-  claim @timeline.blended.size + @marking.ruled_out.size == @scored.size
-  claim every entry in @timeline.blended { entry.index < @scored.size }
-  claim every index, entry in @scored { entry.index == index }
-  claim @marking.is_of(@scored, @marking.scales, @withdrawals)
-  claim @timeline.blended
-    == if @marking.scales is none {
-      remaining_of(@scored, none, @withdrawals)
-    } else {
-      @marking.blended
-    }
+// The order of some items at every weight in a range. `screening` says which items are ruled out,
+// `marking` has the others' marks if there are scales, and `timeline` has how their order changes.
+pub type Ranking { screening: Screening, marking: Marking?, timeline: Timeline }
+  claim @timeline.blended.size + @screening.ruled_out.size == @screening.item_count
+  claim every entry in @timeline.blended { entry.index < @screening.item_count }
+  claim if @marking is some(marking) {
+    @screening.scales == marking.scales
+      and marking.remaining == @screening.remaining()
+      and @timeline.blended == marking.blended
+  } else {
+    @screening.scales is none and @timeline.blended == @screening.remaining()
+  }
 
 pub data BackwardRange { from: Weight, to: Weight }
 
@@ -100,11 +96,8 @@ pub fn rank<Item>(
   if to.is_below(from) { fail BackwardRange { from, to } }
 
   scored = score(items, first, second)
-  Ranking {
-    scored: proof_only(scored),
-    timeline: Timeline(scored, from, to),
-    marking: Marking.empty(),
-  }
+  screening = Screening.without_scales(scored)
+  Ranking { screening, marking: none, timeline: Timeline(scored, from, to) }
 }
 
 // Like `rank`, but blends each item's marks, which run from 0 at a scale's worst to 1 at its best.
@@ -119,44 +112,34 @@ pub fn rank_on_scales<Item>(
   to: Weight = Weight.one(),
 ) -> Ranking fails BackwardRange | EqualEnds | ScalesTooLong {
   spec scores = score(items, first, second)
+  spec scales = (first_scale, second_scale)
 
   claim (fails BackwardRange) == not from.at_most(to)
   claim (fails EqualEnds)
     == (from.at_most(to) and (has_equal_ends(first_scale) or has_equal_ends(second_scale)))
   claim if fails BackwardRange(refusal) { identical(refusal, BackwardRange { from, to }) }
   claim if fails EqualEnds(refusal) { refusal.is_right_for(first_scale, second_scale) }
-  claim if fails ScalesTooLong(refusal) { refusal.is_of(scores, first_scale, second_scale) }
+  claim if fails ScalesTooLong(refusal) {
+    refusal.is_right_for(remaining_of(scores, scales, []), scales)
+  }
+
   claim if succeeds {
     identical(result.bounds(), (from, to)) and result.scored() == scores
   }
 
-  claim if succeeds { result.is_on_scales(first_scale, second_scale) }
-  claim if succeeds {
-    result.scales() == (first_scale, second_scale) and result.withdrawn().size == 0
-  }
+  claim if succeeds { result.scales() == scales and result.withdrawn().size == 0 }
 
   if to.is_below(from) { fail BackwardRange { from, to } }
 
   scored = score(items, first, second)
-  marked = Marking(scored, first_scale, second_scale)
-  Ranking {
-    scored: proof_only(scored),
-    timeline: Timeline(marked.blended, from, to),
-    marking: marked,
-  }
-}
+  check_ends(first_scale, :first)
+  check_ends(second_scale, :second)
 
-fn score<Item>(items: [Item], first: fn(Item) -> Int, second: fn(Item) -> Int) -> List<Entry> {
-  claim result.size == items.size and every index, entry in result {
-    entry == Entry { index, first: first(items[index]), second: second(items[index]) }
-  }
-
-  var entries = List<Entry>()
-  for index, item in items {
-    entries.push(Entry { index, first: first(item), second: second(item) })
-  }
-
-  entries
+  // Screening comes before fitting, so that an item that's ruled out can't move an end.
+  (screening, remaining) = Screening.on_scales(scored, (first_scale, second_scale))
+  marking = Marking(remaining, (first_scale, second_scale))
+  timeline = Timeline(marking.blended, from, to)
+  Ranking { screening, marking, timeline }
 }
 
 // Returns a new ranking over the same range, with this item ruled out. Every item keeps its index.
@@ -171,9 +154,9 @@ pub fn Ranking.withdraw(self, item: Int) -> Ranking fails UnknownItem | ScalesTo
 
   claim if fails ScalesTooLong(refusal) {
     has_item(@blended(), item)
-      and marking.has_fitted_scale(@scales())
-      and @scales() is some((first, second))
-      and refusal.is_for(remaining_of(@scored(), @scales(), withdrawn), first, second)
+      and @scales() is some(scales)
+      and has_fitted_scale(scales)
+      and refusal.is_right_for(remaining_of(@scored(), @scales(), withdrawn), scales)
   }
 
   // The claims on Ranking say what follows from these.
@@ -201,9 +184,9 @@ pub fn Ranking.withdraw_all(self, items: [Int]) -> Ranking fails UnknownItem | S
 
   claim if fails ScalesTooLong(refusal) {
     (any item in items { has_item(@blended(), item) })
-      and marking.has_fitted_scale(@scales())
-      and @scales() is some((first, second))
-      and refusal.is_for(remaining_of(@scored(), @scales(), withdrawn), first, second)
+      and @scales() is some(scales)
+      and has_fitted_scale(scales)
+      and refusal.is_right_for(remaining_of(@scored(), @scales(), withdrawn), scales)
   }
 
   claim if succeeds {
@@ -214,34 +197,45 @@ pub fn Ranking.withdraw_all(self, items: [Int]) -> Ranking fails UnknownItem | S
     identical(result.bounds(), @bounds()) and result.withdrawn() == withdrawn
   }
 
-  withdrawal = Withdrawal(items, @item_count())
-  proof marking.withdrawal_moves_items(@scored, @scales(), @withdrawals, items)
-  proof marking.every_item_is_in_one_list(@scored, @scales(), withdrawn)
-  marked = @marking.after(withdrawal, proof_only(verdicts_on(@scored, @scales(), @withdrawals)))
-  timeline = if marked.scales is none {
-    @timeline.after(withdrawal)
-  } else {
-    Timeline(marked.blended, @timeline.from, @timeline.to)
-  }
+  withdrawal = Withdrawal(items, @screening.item_count)
+  screening = @screening.after(withdrawal)
+  earlier_marking = @marking
+    else return Ranking { screening, marking: none, timeline: @timeline.after(withdrawal) }
 
-  Ranking { scored: @scored, withdrawals: proof_only(withdrawn), timeline, marking: marked }
+  // Any of the marks may change, so the timeline starts afresh.
+  marking = earlier_marking.after(withdrawal)
+  timeline = Timeline(marking.blended, @timeline.from, @timeline.to)
+  Ranking { screening, marking, timeline }
 }
-
-// The number of items in the whole list.
-fn Ranking.item_count(self) -> Size { @timeline.first_order.size + @marking.ruled_out.size }
 
 // Returns the ends of the first scale and of the second. A fitted scale has none if no item
 // remains, and neither does a ranking without scales.
-pub fn Ranking.ends(self) -> (Ends?, Ends?) { @marking.ends }
+pub fn Ranking.ends(self) -> (Ends?, Ends?) {
+  claim if @scales() is some(scales) {
+    are_both_ends(result, remaining_of(@scored(), @scales(), @withdrawn()), scales)
+  } else {
+    result is (none, none)
+  }
+
+  if @marking is some(marking) { marking.ends } else { (none, none) }
+}
 
 // Returns the marks of each remaining item, in input order. A ranking without scales has none.
-pub fn Ranking.marks(self) -> List<Marks> { @marking.marks() }
+pub fn Ranking.marks(self) -> List<Marks> {
+  claim if @denominator() is some(denominator) {
+    are_fractions_of(result, @blended(), denominator)
+  } else {
+    result.size == 0
+  }
+
+  if @marking is some(marking) { marking.marks() } else { [] }
+}
 
 // Returns the items that are worse than a stated worst or were withdrawn, in input order.
 pub fn Ranking.ruled_out(self) -> List<RuledOut> {
   claim result == ruled_out_of(@scored(), @scales(), @withdrawn())
 
-  @marking.ruled_out
+  @screening.ruled_out
 }
 
 // Returns the lowest and the highest weight that the ranking covers.
@@ -290,7 +284,7 @@ pub fn Ranking.top_ranges(self, count: Size) -> List<List<Range>> {
   claim every item, ranges in result { has_item(@blended(), item) or ranges.size == 0 }
 
   stays = top.find_stays(@timeline, count)
-  var ranges = List.filled(@item_count(), List<Range>())
+  var ranges = List.filled(@screening.item_count, List<Range>())
   for at, stay in stays {
     invariant ranges.size == @scored().size
     invariant every item in 0..ranges.size {
@@ -335,27 +329,18 @@ pub spec fn Ranking.is_among_top(self, item: Size, count: Size, weight: Weight) 
 }
 
 // The scores that the items were given, in input order.
-pub spec fn Ranking.scored(self) -> [Entry] { @scored }
+pub spec fn Ranking.scored(self) -> [Entry] { @screening.scored }
 
 // The scales that were given, if any.
-pub spec fn Ranking.scales(self) -> (Scale, Scale)? { @marking.scales }
+pub spec fn Ranking.scales(self) -> (Scale, Scale)? { @screening.scales }
 
 // The items that have been withdrawn, in that order, with any repeats.
-pub spec fn Ranking.withdrawn(self) -> [Int] { @withdrawals }
+pub spec fn Ranking.withdrawn(self) -> [Int] { @screening.withdrawn }
 
 // What's blended, which is the entries of the remaining items. With scales, they have their marks
 // times `denominator()` for scores.
 pub spec fn Ranking.blended(self) -> [Entry] { @timeline.blended }
-pub spec fn Ranking.denominator(self) -> Int { @marking.denominator }
-
-// Just the items that miss a stated worst are ruled out, and what's blended is the exact marks of
-// the rest.
-pub spec fn Ranking.is_on_scales(self, first: Scale, second: Scale) -> Bool {
-  @marking.is_of(@scored(), (first, second), [])
-    and @blended() == @marking.blended
-    and @ends() == @marking.ends
-    and @ruled_out() == @marking.ruled_out
-}
+pub spec fn Ranking.denominator(self) -> Int? { @marking?.denominator }
 
 // The order names every entry, and each ranks above all that follow it. Only one order does that.
 pub spec fn is_direct_sort(order: [Size], entries: [Entry], weight: Weight) -> Bool {
@@ -374,21 +359,19 @@ pub proof fn withdrawal_order_is_ignored(a: Ranking, b: Ranking) {
   require a.scored() == b.scored(), a.scales() == b.scales()
   require every item: Size { a.withdrawn().has(item) == b.withdrawn().has(item) }
   claim a.ruled_out() == b.ruled_out() and a.ends() == b.ends() and a.blended() == b.blended()
-  claim a.scales() is none or a.denominator() == b.denominator()
+  claim a.denominator() == b.denominator()
 
-  marking.screenings_agree(a.scored(), a.scales(), a.withdrawn(), b.withdrawn())
-  remaining = remaining_of(a.scored(), a.scales(), a.withdrawn())
-  marking.markings_agree(a.marking, b.marking, remaining, a.scales())
+  screenings.screenings_agree(a.scored(), a.scales(), a.withdrawn(), b.withdrawn())
+  if (a.marking, b.marking) is (some(one), some(other)) { markings.markings_agree(one, other) }
 }
 
 // No withdrawals are over the limit if they leave the items that some ranking has.
 pub proof fn ranking_is_within_limit(ranking: Ranking, withdrawn: [Int], refusal: ScalesTooLong) {
   require every item: Size { ranking.withdrawn().has(item) == withdrawn.has(item) }
-  claim if ranking.scales() is some((first, second)) {
-    not refusal.is_for(remaining_of(ranking.scored(), ranking.scales(), withdrawn), first, second)
+  claim if ranking.scales() is some(scales) {
+    not refusal.is_right_for(remaining_of(ranking.scored(), ranking.scales(), withdrawn), scales)
   }
 
-  marking.screenings_agree(ranking.scored(), ranking.scales(), ranking.withdrawn(), withdrawn)
-  remaining = remaining_of(ranking.scored(), ranking.scales(), withdrawn)
-  marking.marking_is_within_limit(ranking.marking, remaining, ranking.scales(), refusal)
+  screenings.screenings_agree(ranking.scored(), ranking.scales(), ranking.withdrawn(), withdrawn)
+  if ranking.marking is some(marking) { markings.marking_is_within_limit(marking, refusal) }
 }

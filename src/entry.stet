@@ -12,6 +12,20 @@ part lemmas/entry
 //   times a common denominator. Without, it's the same as `remaining`.
 pub data Entry { index: Size, first: Int, second: Int }
 
+// Calls each score function once for each item.
+pub fn score<Item>(items: [Item], first: fn(Item) -> Int, second: fn(Item) -> Int) -> List<Entry> {
+  claim result.size == items.size and every index, entry in result {
+    entry == Entry { index, first: first(items[index]), second: second(items[index]) }
+  }
+
+  var entries = List<Entry>()
+  for index, item in items {
+    entries.push(Entry { index, first: first(item), second: second(item) })
+  }
+
+  entries
+}
+
 // The blended score, times the weight's denominator.
 pub spec fn Entry.blend(self, weight: Weight) -> Int {
   opaque

@@ -2,11 +2,12 @@ part of proved
 
 // What's ranked is the remaining items' marks, over some one denominator.
 spec fn ranks_marks_of(ranking: Ranking, request: Request) -> Bool {
+  denominator = ranking.denominator() else return false
   ranking.scored().size == request.items.size
     and (every item: Size { has_item(ranking.blended(), item) == request.keeps(item) })
     and every entry in ranking.blended() {
       entry.index < request.items.size
-        and has_marks_of(entry, request.items[entry.index], ranking.ends(), ranking.denominator())
+        and has_marks_of(entry, request.items[entry.index], ranking.ends(), denominator)
     }
 }
 
@@ -55,7 +56,9 @@ proof fn marks_blend_alike(ranking: Ranking, request: Request, weight: Weight) {
         == (marked_blend(items[a.index], ends, weight) > marked_blend(items[b.index], ends, weight))
     }
   } by {
-    blend_is_in_proportion(a, items[a.index], ends, ranking.denominator(), weight)
-    blend_is_in_proportion(b, items[b.index], ends, ranking.denominator(), weight)
+    if ranking.denominator() is some(denominator) {
+      blend_is_in_proportion(a, items[a.index], ends, denominator, weight)
+      blend_is_in_proportion(b, items[b.index], ends, denominator, weight)
+    }
   }
 }
