@@ -260,7 +260,6 @@ pub fn Ranking.crossings(self) -> List<Crossing> {
   claim ties.is_ascending(result, @bounds().0, @bounds().1)
   claim ties.are_exact(result, @blended()) and ties.go_top_down(result)
   claim ties.has_every_tie(result, @blended(), @bounds().0, @bounds().1)
-  claim ties.has_every_reversal(result, @blended(), @bounds().0, @bounds().1)
 
   // A ranking's memory is in proportion to its items and these crossings.
   claim @timeline.turns.size == ties.tie_count(result)

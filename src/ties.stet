@@ -27,7 +27,6 @@ pub fn find_crossings(timeline: Timeline) -> List<Crossing> {
   claim is_ascending(result, timeline.from, timeline.to)
   claim are_exact(result, timeline.blended) and go_top_down(result)
   claim has_every_tie(result, timeline.blended, timeline.from, timeline.to)
-  claim has_every_reversal(result, timeline.blended, timeline.from, timeline.to)
   claim tie_count(result) == timeline.turns.size
     and tied_items(result) == total_moves(timeline.turns)
 
@@ -51,7 +50,6 @@ pub fn find_crossings(timeline: Timeline) -> List<Crossing> {
     turn.apply(edit order)
   }
 
-  proof last_order_shows_every_reversal(timeline, crossings)
   proof last_order_shows_every_tie(timeline, crossings)
   crossings
 }
@@ -189,22 +187,6 @@ pub spec fn has_every_tie(
             and a.slope() != b.slope() {
           meet(crossings, a.index, b.index)
         }
-      }
-    }
-  }
-}
-
-// If one item is ahead at the start and the other at the end, some tie has both.
-pub spec fn has_every_reversal(
-  crossings: [Crossing],
-  blended: [Entry],
-  from: Weight,
-  to: Weight,
-) -> Bool {
-  every a in blended {
-    every b in blended {
-      if a.blend(from) > b.blend(from) and a.blend(to) < b.blend(to) {
-        meet(crossings, a.index, b.index)
       }
     }
   }

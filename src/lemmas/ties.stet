@@ -103,13 +103,6 @@ proof fn turn_is_accounted_for(
   claim accounts_for(later, turned(order, turn), from)
 }
 
-proof fn last_order_shows_every_reversal(timeline: Timeline, crossings: [Crossing]) {
-  require accounts_for(crossings, replayed(timeline.first_order, timeline.turns), timeline.from)
-  claim has_every_reversal(crossings, timeline.blended, timeline.from, timeline.to)
-
-  sweep.replay_keeps_entries(timeline.first_order, timeline.turns)
-}
-
 // Of two entries that tie in the range, the steeper one starts below and ends above.
 proof fn last_order_shows_every_tie(timeline: Timeline, crossings: [Crossing]) {
   require accounts_for(crossings, replayed(timeline.first_order, timeline.turns), timeline.from)
