@@ -1,5 +1,6 @@
 // The package's main promises, stated as a caller would, in plain arithmetic on the caller's own
-// items. This file is only here for its proofs.
+// items. This module is only here for its proofs. Those about scales and withdrawals are in its
+// two other files.
 import ./rankdial { Crossing, Ends, Entry, Ranking, Scale, ScalesTooLong, Tie, Weight }
 import ./src/entry { entry_of, has_item, leads_between, steeper_keeps_lead, tie_only_once }
 import ./src/scale { gain, is_mark, misses, span }

@@ -3,6 +3,9 @@
 // At weight w, an item's blend is (1 - w) * first + w * second. The highest blend ranks first, and
 // items with equal blends rank in their input order. Items are named by their index in the input.
 // With scales, the blend is of an item's two marks, and not of its scores.
+//
+// This file has the public types and calls, and then the terms that their claims use. The work is
+// done in src/, and AGENTS.md says what goes where.
 
 pub module
 
@@ -18,6 +21,8 @@ import ./src/timeline { Timeline }
 import ./src/top
 import ./src/weight as weights
 import ./src/withdrawal as withdrawals { Withdrawal }
+
+part src/lemmas/rankdial
 
 pub type Weight = weights.Weight
 pub type InvalidWeight = weights.InvalidWeight
@@ -51,20 +56,6 @@ pub type Ranking { screening: Screening, marking: Marking?, timeline: Timeline }
   } else {
     @screening.scales is none and @timeline.blended == @screening.remaining()
   }
-
-pub data BackwardRange { from: Weight, to: Weight }
-
-BackwardRange is Shown {
-  fn text(self) -> Text { "the range of weights from {@from} to {@to} runs backward" }
-}
-
-pub data OutsideRange { weight: Weight, from: Weight, to: Weight }
-
-OutsideRange is Shown {
-  fn text(self) -> Text {
-    "the ranking covers weights from {@from} to {@to}, and not {@weight}"
-  }
-}
 
 // Ranks items at every weight from `from` to `to`, including both. Each score function is called
 // once for each item.
@@ -142,6 +133,98 @@ pub fn rank_on_scales<Item>(
   Ranking { screening, marking, timeline }
 }
 
+// Returns every remaining item's index, from the best item at this weight to the worst.
+pub fn Ranking.order_at(self, weight: Weight) -> List<Size> fails OutsideRange {
+  claim succeeds == (@bounds().0.at_most(weight) and weight.at_most(@bounds().1))
+  claim if succeeds { is_direct_sort(result, @blended(), weight) }
+  claim if fails OutsideRange(refusal) {
+    identical(refusal.weight, weight) and identical((refusal.from, refusal.to), @bounds())
+  }
+
+  (from, to) = @bounds()
+  if weight.is_below(from) or to.is_below(weight) { fail OutsideRange { weight, from, to } }
+
+  @timeline.order_at(weight).map(entry => entry.index)
+}
+
+// Returns each weight at which items with different scores tie, from the lowest to the highest.
+pub fn Ranking.crossings(self) -> List<Crossing> {
+  claim ties.is_ascending(result, @bounds().0, @bounds().1)
+  claim ties.are_exact(result, @blended()) and ties.go_top_down(result)
+  claim ties.has_every_tie(result, @blended(), @bounds().0, @bounds().1)
+
+  // A ranking's memory is in proportion to its items and these crossings.
+  claim @timeline.turns.size == ties.tie_count(result)
+  claim ties.tie_count(result) <= @blended().size * @blended().size
+  claim 8 * (@timeline.saved_entries() - @blended().size) <= ties.tied_items(result)
+
+  ties.find_crossings(@timeline)
+}
+
+// Returns each item that ever comes first, with the range in which it does, from low weights to
+// high.
+pub fn Ranking.leaders(self) -> List<Stay> {
+  claim every item: Size {
+    every weight: Weight {
+      top.has_stay_at(result, item, weight) == @is_among_top(item, 1, weight)
+    }
+  }
+
+  claim top.are_tidy(result)
+  claim every stay in result { has_item(@blended(), stay.item) }
+
+  top.find_stays(@timeline, 1)
+}
+
+// Returns, at each item's index, the ranges in which it's among the best `count` items. They go
+// from low weights to high, and no two of them could be joined.
+pub fn Ranking.top_ranges(self, count: Size) -> List<List<Range>> {
+  claim result.size == @scored().size
+  claim every item, ranges in result {
+    every weight: Weight {
+      ranges.any(range => top.covers(range, weight)) == @is_among_top(item, count, weight)
+    }
+  }
+
+  claim every ranges in result { top.are_apart(ranges) }
+  claim every item, ranges in result { has_item(@blended(), item) or ranges.size == 0 }
+
+  top.ranges_by_item(top.find_stays(@timeline, count), @screening.item_count)
+}
+
+// Returns the lowest and the highest weight that the ranking covers.
+pub fn Ranking.bounds(self) -> (Weight, Weight) { (@timeline.from, @timeline.to) }
+
+// Returns the ends of the first scale and of the second. A fitted scale has none if no item
+// remains, and neither does a ranking without scales.
+pub fn Ranking.ends(self) -> (Ends?, Ends?) {
+  claim if @scales() is some(scales) {
+    are_both_ends(result, remaining_of(@scored(), @scales(), @withdrawn()), scales)
+  } else {
+    result is (none, none)
+  }
+
+  if @marking is some(marking) { marking.ends } else { (none, none) }
+}
+
+// Returns the marks of each remaining item, in input order. A ranking without scales has none.
+pub fn Ranking.marks(self) -> List<Marks> {
+  claim if @denominator() is some(denominator) {
+    are_fractions_of(result, @blended(), denominator)
+  } else {
+    result.size == 0
+  }
+
+  if @marking is some(marking) { marking.marks() } else { [] }
+}
+
+// Returns the items that are worse than a stated worst or were withdrawn, in input order.
+pub fn Ranking.ruled_out(self) -> List<RuledOut> {
+  claim result == ruled_out_of(@scored(), @scales(), @withdrawn())
+
+  @screening.ruled_out
+}
+
 // Returns a new ranking over the same range, with this item ruled out. Every item keeps its index.
 // Fitted scales are fitted to the items that remain, which can reorder them.
 pub fn Ranking.withdraw(self, item: Int) -> Ranking fails UnknownItem | ScalesTooLong {
@@ -208,123 +291,18 @@ pub fn Ranking.withdraw_all(self, items: [Int]) -> Ranking fails UnknownItem | S
   Ranking { screening, marking, timeline }
 }
 
-// Returns the ends of the first scale and of the second. A fitted scale has none if no item
-// remains, and neither does a ranking without scales.
-pub fn Ranking.ends(self) -> (Ends?, Ends?) {
-  claim if @scales() is some(scales) {
-    are_both_ends(result, remaining_of(@scored(), @scales(), @withdrawn()), scales)
-  } else {
-    result is (none, none)
-  }
+pub data BackwardRange { from: Weight, to: Weight }
 
-  if @marking is some(marking) { marking.ends } else { (none, none) }
+BackwardRange is Shown {
+  fn text(self) -> Text { "the range of weights from {@from} to {@to} runs backward" }
 }
 
-// Returns the marks of each remaining item, in input order. A ranking without scales has none.
-pub fn Ranking.marks(self) -> List<Marks> {
-  claim if @denominator() is some(denominator) {
-    are_fractions_of(result, @blended(), denominator)
-  } else {
-    result.size == 0
+pub data OutsideRange { weight: Weight, from: Weight, to: Weight }
+
+OutsideRange is Shown {
+  fn text(self) -> Text {
+    "the ranking covers weights from {@from} to {@to}, and not {@weight}"
   }
-
-  if @marking is some(marking) { marking.marks() } else { [] }
-}
-
-// Returns the items that are worse than a stated worst or were withdrawn, in input order.
-pub fn Ranking.ruled_out(self) -> List<RuledOut> {
-  claim result == ruled_out_of(@scored(), @scales(), @withdrawn())
-
-  @screening.ruled_out
-}
-
-// Returns the lowest and the highest weight that the ranking covers.
-pub fn Ranking.bounds(self) -> (Weight, Weight) { (@timeline.from, @timeline.to) }
-
-// Returns every remaining item's index, from the best item at this weight to the worst.
-pub fn Ranking.order_at(self, weight: Weight) -> List<Size> fails OutsideRange {
-  claim succeeds == (@bounds().0.at_most(weight) and weight.at_most(@bounds().1))
-  claim if succeeds { is_direct_sort(result, @blended(), weight) }
-  claim if fails OutsideRange(refusal) {
-    identical(refusal.weight, weight) and identical((refusal.from, refusal.to), @bounds())
-  }
-
-  (from, to) = @bounds()
-  if weight.is_below(from) or to.is_below(weight) { fail OutsideRange { weight, from, to } }
-
-  @timeline.order_at(weight).map(entry => entry.index)
-}
-
-// Returns each weight at which items with different scores tie, from the lowest to the highest.
-pub fn Ranking.crossings(self) -> List<Crossing> {
-  claim ties.is_ascending(result, @bounds().0, @bounds().1)
-  claim ties.are_exact(result, @blended()) and ties.go_top_down(result)
-  claim ties.has_every_tie(result, @blended(), @bounds().0, @bounds().1)
-
-  // A ranking's memory is in proportion to its items and these crossings.
-  claim @timeline.turns.size == ties.tie_count(result)
-  claim ties.tie_count(result) <= @blended().size * @blended().size
-  claim 8 * (@timeline.saved_entries() - @blended().size) <= ties.tied_items(result)
-
-  ties.find_crossings(@timeline)
-}
-
-// Returns, at each item's index, the ranges in which it's among the best `count` items. They go
-// from low weights to high, and no two of them could be joined.
-pub fn Ranking.top_ranges(self, count: Size) -> List<List<Range>> {
-  claim result.size == @scored().size
-  claim every item, ranges in result {
-    every weight: Weight {
-      ranges.any(range => top.covers(range, weight)) == @is_among_top(item, count, weight)
-    }
-  }
-
-  claim every ranges in result { top.are_apart(ranges) }
-  claim every item, ranges in result { has_item(@blended(), item) or ranges.size == 0 }
-
-  stays = top.find_stays(@timeline, count)
-  var ranges = List.filled(@screening.item_count, List<Range>())
-  for at, stay in stays {
-    invariant ranges.size == @scored().size
-    invariant every item in 0..ranges.size {
-      identical(ranges[item][..], top.ranges_of(stays[..at], item))
-    }
-
-    ranges[stay.item].push(stay.range)
-  }
-
-  prove every item, of_item in ranges {
-    top.are_apart(of_item) and every weight: Weight {
-      of_item.any(range => top.covers(range, weight)) == top.has_stay_at(stays, item, weight)
-    }
-  } by {
-    top.ranges_match_stays(stays, item)
-  }
-
-  ranges
-}
-
-// Returns each item that ever comes first, with the range in which it does, from low weights to
-// high.
-pub fn Ranking.leaders(self) -> List<Stay> {
-  claim every item: Size {
-    every weight: Weight {
-      top.has_stay_at(result, item, weight) == @is_among_top(item, 1, weight)
-    }
-  }
-
-  claim top.are_tidy(result)
-  claim every stay in result { has_item(@blended(), stay.item) }
-
-  top.find_stays(@timeline, 1)
-}
-
-// The weight is in the range, and fewer than `count` items rank above this one there.
-pub spec fn Ranking.is_among_top(self, item: Size, count: Size, weight: Weight) -> Bool {
-  entry = @blended().get(position_of(@blended(), item)) else return false
-  @bounds().0.at_most(weight)
-    and weight.at_most(@bounds().1)
-    and @blended().count(other => other.ranks_above(entry, weight)) < count
 }
 
 // The scores that the items were given, in input order.
@@ -341,6 +319,14 @@ pub spec fn Ranking.withdrawn(self) -> [Int] { @screening.withdrawn }
 pub spec fn Ranking.blended(self) -> [Entry] { @timeline.blended }
 pub spec fn Ranking.denominator(self) -> Int? { @marking?.denominator }
 
+// The weight is in the range, and fewer than `count` items rank above this one there.
+pub spec fn Ranking.is_among_top(self, item: Size, count: Size, weight: Weight) -> Bool {
+  entry = @blended().get(position_of(@blended(), item)) else return false
+  @bounds().0.at_most(weight)
+    and weight.at_most(@bounds().1)
+    and @blended().count(other => other.ranks_above(entry, weight)) < count
+}
+
 // The order names every entry, and each ranks above all that follow it. Only one order does that.
 pub spec fn is_direct_sort(order: [Size], entries: [Entry], weight: Weight) -> Bool {
   order.size == entries.size
@@ -350,27 +336,4 @@ pub spec fn is_direct_sort(order: [Size], entries: [Entry], weight: Weight) -> B
         entry_of(entries, order[upper]).ranks_above(entry_of(entries, order[lower]), weight)
       }
     }
-}
-
-// It only matters which items were withdrawn, and not in what order or how often. Every other
-// answer is claimed in terms of `ranked()` and the range.
-pub proof fn withdrawal_order_is_ignored(a: Ranking, b: Ranking) {
-  require a.scored() == b.scored(), a.scales() == b.scales()
-  require every item: Size { a.withdrawn().has(item) == b.withdrawn().has(item) }
-  claim a.ruled_out() == b.ruled_out() and a.ends() == b.ends() and a.blended() == b.blended()
-  claim a.denominator() == b.denominator()
-
-  screenings.screenings_agree(a.scored(), a.scales(), a.withdrawn(), b.withdrawn())
-  if (a.marking, b.marking) is (some(one), some(other)) { markings.markings_agree(one, other) }
-}
-
-// No withdrawals are over the limit if they leave the items that some ranking has.
-pub proof fn ranking_is_within_limit(ranking: Ranking, withdrawn: [Int], refusal: ScalesTooLong) {
-  require every item: Size { ranking.withdrawn().has(item) == withdrawn.has(item) }
-  claim if ranking.scales() is some(scales) {
-    not refusal.is_right_for(remaining_of(ranking.scored(), ranking.scales(), withdrawn), scales)
-  }
-
-  screenings.screenings_agree(ranking.scored(), ranking.scales(), ranking.withdrawn(), withdrawn)
-  if ranking.marking is some(marking) { markings.marking_is_within_limit(marking, refusal) }
 }

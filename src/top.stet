@@ -1,6 +1,6 @@
 // Finds the ranges of weights over which items hold one of the top places.
 import ./entry { Entry, Side, entry_of, has_item, is_numbered, tie_only_once }
-import ./places { is_cut, is_top }
+import ./lemmas/places { is_cut, is_top }
 import ./sweep { Turn, is_next_turn, reached, replayed, turned }
 import ./timeline { Timeline, is_settled }
 import ./ties { Tie, lists_tie }
@@ -78,6 +78,33 @@ pub fn find_stays(timeline: Timeline, count: Size) -> List<Stay> {
 
   proof roster_reaches_end(roster, timeline, count, now)
   roster.stays
+}
+
+// Returns, at each item's index, the ranges of its stays.
+pub fn ranges_by_item(stays: [Stay], item_count: Size) -> List<List<Range>> {
+  proved require are_tidy(stays) and every stay in stays { stay.item < item_count }
+  claim result.size == item_count
+  claim every item, of_item in result {
+    are_apart(of_item)
+      and (of_item.size == 0 or any stay in stays { stay.item == item })
+      and every weight: Weight {
+        of_item.any(range => covers(range, weight)) == has_stay_at(stays, item, weight)
+      }
+  } by {
+    ranges_match_stays(stays, item)
+  }
+
+  var ranges = List.filled(item_count, List<Range>())
+  for at, stay in stays {
+    invariant ranges.size == item_count
+    invariant every item in 0..ranges.size {
+      identical(ranges[item][..], ranges_of(stays[..at], item))
+    }
+
+    ranges[stay.item].push(stay.range)
+  }
+
+  ranges
 }
 
 fn first_roster(timeline: Timeline, count: Size) -> Roster {
@@ -244,7 +271,7 @@ pub spec fn are_apart(ranges: [Range]) -> Bool {
   }
 }
 
-pub spec fn ranges_of(stays: [Stay], item: Size) -> [Range] {
+spec fn ranges_of(stays: [Stay], item: Size) -> [Range] {
   last = stays.last() else return []
   earlier = ranges_of(stays[..stays.size - 1], item)
   if last.item == item { earlier + [last.range] } else { earlier }

@@ -266,7 +266,7 @@ proof fn tie_gives_seats(
   places.tie_decides_top(tie.after, blended, member, turn.weight, :just_above, seats)
 }
 
-pub proof fn ranges_match_stays(stays: [Stay], item: Size) {
+proof fn ranges_match_stays(stays: [Stay], item: Size) {
   require are_tidy(stays)
 
   spec ranges = ranges_of(stays, item)

@@ -1,11 +1,11 @@
 // Says who is among the top few by counting the entries ahead, and shows when that can change.
 // This module is only for proofs.
-import ./entry {
+import ../entry {
   Entry, Side, entry_of, has_item, is_numbered, leads_between, position_of, same_weight_same_lead,
   tie_only_once,
 }
-import ./ties { count_above, lists_tie }
-import ./weight { Weight }
+import ../ties { count_above, lists_tie }
+import ../weight { Weight }
 
 // An entry's place in a direct sort, where 0 is the top.
 pub spec fn place_of(entries: [Entry], entry: Entry, weight: Weight, side: Side) -> Int {
