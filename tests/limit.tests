@@ -1,14 +1,9 @@
 // The limit is on the marks of the remaining items, whatever the scales' lengths.
-import rankdial { Ends, Ranking, RuledOut, Scale, ScalesTooLong, Weight }
-import ./scales { crossings, higher, leaders, lower, marks, ranked }
+import rankdial { Ends, RuledOut, ScalesTooLong, Weight }
+import ./helpers { crossings, ends, higher, leaders, lower, marks, ranked }
 
 const long = 1 << 32
 const gigabyte = 1_000_000_000
-
-pub fn ends(ranking: Ranking) -> Text {
-  (some(first), some(second)) = ranking.ends() else panic("expected both scales to have ends")
-  "{first}, {second}"
-}
 
 test "the cheapest of three drives in cents and bytes can be withdrawn" {
   drives = [(8999, 1000000000000), (17950, 2000000000000), (649999, 30720000000000)]
@@ -31,7 +26,7 @@ test "drives rank alike in gigabytes and in bytes, and their ends are in the uni
 
 test "marks of 0 and 1 are within the limit on scales of any length" {
   expect crossings(ranked([(long, 0), (0, long + 1)], higher, higher))
-    == ["1/2: place 0, [0, 1] to [1, 0]"]
+    == ["at 1/2, place 0: [0, 1] becomes [1, 0]"]
 
   widest = ranked([(Int.min_value(), 0), (Int.max_value(), 1)], higher, higher)
   expect marks(widest) == ["0: 0 0", "1: 1 1"] and leaders(widest) == ["1 [0, 1]"]

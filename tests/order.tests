@@ -1,5 +1,6 @@
 import random
 import rankdial { OutsideRange, Weight }
+import ./helpers { PairScorer, Scorer, check_scored_once }
 import ./model { Fraction, Scores, SmallScore, Twelfths, real_ranking, scores }
 
 test "the order flips at a crossing, and is the input order exactly there" {
@@ -57,19 +58,9 @@ test "the order is a direct sort's all through a sweep that needs many snapshots
   }
 }
 
-test "each score function is called once for each item" {
-  var firsts = List<Int>(), seconds = List<Int>()
-  ranking = rankdial.rank(
-    [3, 1, 2],
-    n => {
-      firsts.push(n)
-      n
-    },
-    n => {
-      seconds.push(n)
-      -n
-    },
-  )
+test "each score function is called once for each item" with Scorer = PairScorer {} {
+  items = [(3, -3), (1, -1), (2, -2)]
+  ranking = rankdial.rank(items, item => Scorer.first(item), item => Scorer.second(item))
   expect ranking.order_at(Weight.one()) == [1, 2, 0]
-  expect firsts == [3, 1, 2] and seconds == [3, 1, 2]
+  check_scored_once(items)
 }

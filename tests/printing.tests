@@ -1,5 +1,5 @@
 import rankdial
-import ./scales { higher, lower, offers, ranked }
+import ./helpers { higher, lower, offers, ranked }
 
 test "a crossing prints as its weight and its tie" {
   crossing = ranked(offers, lower, higher).crossings()[1]

@@ -1,38 +1,27 @@
 import rankdial {
   BackwardRange, Ends, EqualEnds, InvalidWeight, OutsideRange, Scale, ScalesTooLong, Weight,
 }
+import ./helpers { higher, ranked, refusal_of }
 
 test "a weight outside the range is named, with both ends of the range" {
   ranking = rankdial.rank([1, 2], n => n, n => -n, Weight(1, 4), Weight(2, 3))
   weight = Weight(each(1, 4), 5)
-  _ = ranking.order_at(weight) catch e {
-    expect e == OutsideRange { weight, from: Weight(1, 4), to: Weight(2, 3) }
-    expect "{e}" == "the ranking covers weights from 1/4 to 2/3, and not {weight}"
-    return
-  }
-
-  panic("expected a refusal")
+  refusal = refusal_of(() => ranking.order_at(weight))
+  expect refusal == OutsideRange { weight, from: Weight(1, 4), to: Weight(2, 3) }
+  expect "{refusal}" == "the ranking covers weights from 1/4 to 2/3, and not {weight}"
 }
 
 test "a backward range is named as it was given" {
   (from, to) = (Weight(2, 3), Weight(1, 4))
-  _ = rankdial.rank([1, 2], n => n, n => -n, from, to) catch e {
-    expect e == BackwardRange { from, to }
-    expect "{e}" == "the range of weights from 2/3 to 1/4 runs backward"
-    return
-  }
-
-  panic("expected a refusal")
+  refusal = refusal_of(() => rankdial.rank([1, 2], n => n, n => -n, from, to))
+  expect refusal == BackwardRange { from, to }
+  expect "{refusal}" == "the range of weights from 2/3 to 1/4 runs backward"
 }
 
 test "a fraction that isn't on the dial is named as it was given" {
-  _ = Weight(6, -4) catch e {
-    expect e == InvalidWeight { numerator: 6, denominator: -4 }
-    expect "{e}" == "6/-4 isn't a fraction from 0 to 1 with a positive denominator"
-    return
-  }
-
-  panic("expected a refusal")
+  refusal = refusal_of(() => Weight(6, -4))
+  expect refusal == InvalidWeight { numerator: 6, denominator: -4 }
+  expect "{refusal}" == "6/-4 isn't a fraction from 0 to 1 with a positive denominator"
 }
 
 // A buyer has a slider for each score, and can pull both down to 0.
@@ -42,53 +31,30 @@ fn order_for_sliders(first: u64, second: u64) -> List<Size> {
 
 test "a mix with no part of either score is refused" {
   expect order_for_sliders(1, 0) == [1, 0] and order_for_sliders(0, 1) == [0, 1]
-  _ = order_for_sliders(0, 0) catch e {
-    expect "{e}" == "0/0 isn't a fraction from 0 to 1 with a positive denominator"
-    return
-  }
-
-  panic("expected a refusal")
-}
-
-fn rank_pairs(
-  items: [(Int, Int)],
-  first: Scale,
-  second: Scale,
-  from: Weight = Weight.zero(),
-  to: Weight = Weight.one(),
-) {
-  _ = rankdial.rank_on_scales(items, item => item.0, first, item => item.1, second, from, to)
-}
-
-fn words_of_refusal(first: Scale, second: Scale) -> Text {
-  rank_pairs([(1, 1)], first, second) catch e { return "{e}" }
-  panic("expected a refusal")
+  refusal = refusal_of(() => order_for_sliders(0, 0))
+  expect "{refusal}" == "0/0 isn't a fraction from 0 to 1 with a positive denominator"
 }
 
 test "a stated scale with equal ends is named, and the first is checked first" {
-  expect rank_pairs([], :stated(5, 5), :stated(7, 7)) fails EqualEnds { score: :first, number: 5 }
-  expect rank_pairs([], :stated(5, 6), :stated(7, 7)) fails EqualEnds { score: :second, number: 7 }
-  expect words_of_refusal(:stated(5, 5), :stated(7, 7))
-    == "the first score's scale has 5 as both its worst and its best"
+  expect ranked([], :stated(5, 5), :stated(7, 7)) fails EqualEnds { score: :first, number: 5 }
+  expect ranked([], :stated(5, 6), :stated(7, 7)) fails EqualEnds { score: :second, number: 7 }
+
+  refusal = refusal_of(() => ranked([(1, 1)], :stated(5, 5), :stated(7, 7)))
+  expect "{refusal}" == "the first score's scale has 5 as both its worst and its best"
 }
 
 test "a backward range is refused before equal ends, and those before the limit" {
   (from, to) = (Weight.one(), Weight.zero())
-  expect rank_pairs([], :stated(5, 5), :stated(7, 7), from, to) fails BackwardRange { .. }
+  expect ranked([], :stated(5, 5), :stated(7, 7), from, to) fails BackwardRange { .. }
 
   too_long: Scale = :stated(-1, Int.max_value())
-  expect rank_pairs([], too_long, too_long, from, to) fails BackwardRange { .. }
-  expect rank_pairs([], too_long, :stated(7, 7)) fails EqualEnds { score: :second, number: 7 }
+  expect ranked([], too_long, too_long, from, to) fails BackwardRange { .. }
+  expect ranked([], too_long, :stated(7, 7)) fails EqualEnds { score: :second, number: 7 }
 }
 
 fn check_too_long(items: [(Int, Int)], first: Ends, second: Ends) {
-  higher: Scale = :fitted(:higher_is_better)
-  rank_pairs(items, higher, higher) catch ScalesTooLong(refusal) {
-    expect refusal == ScalesTooLong { first, second }
-    return
-  }
-
-  panic("expected a refusal")
+  expect refusal_of(() => ranked(items, higher, higher)) is ScalesTooLong(refusal)
+    and refusal == ScalesTooLong { first, second }
 }
 
 test "fitted scales whose marks are over the limit are named by their ends" {
@@ -108,27 +74,20 @@ test "fitted scales whose marks are over the limit are named by their ends" {
 }
 
 test "a refusal over the limit gives the ends and the limit, and suggests rounding" {
-  expect words_of_refusal(:stated(0, 4294967296), :stated(0, 4294967297))
+  refusal = refusal_of(() => ranked([(1, 1)], :stated(0, 4294967296), :stated(0, 4294967297)))
+  expect "{refusal}"
     == "the marks on a scale from 0 to 4294967296 and a scale from 0 to 4294967297 "
       + "have denominators with a least common multiple above 2^63 - 1, "
       + "so try rounding the scores to a larger unit"
 }
 
 test "equal ends on the second scale are named as the second's" {
-  rank_pairs([(5, 5)], :stated(0, 10), :stated(7, 7)) catch e {
-    expect "{e}" == "the second score's scale has 7 as both its worst and its best"
-    return
-  }
-
-  panic("expected a refusal")
+  refusal = refusal_of(() => ranked([(5, 5)], :stated(0, 10), :stated(7, 7)))
+  expect "{refusal}" == "the second score's scale has 7 as both its worst and its best"
 }
 
 test "an index outside a list of one item is refused in the singular" {
-  ranking = rankdial.rank_on_scales([5], n => n, :stated(0, 10), n => n, :fitted(:higher_is_better))
-  _ = ranking.withdraw_all([0, 1]) catch e {
-    expect "{e}" == "there's no item 1 in a list of 1 item"
-    return
-  }
-
-  panic("expected a refusal")
+  ranking = ranked([(5, 5)], :stated(0, 10), higher)
+  refusal = refusal_of(() => ranking.withdraw_all([0, 1]))
+  expect "{refusal}" == "there's no item 1 in a list of 1 item"
 }

@@ -1,45 +1,7 @@
-import rankdial { Ends, Mark, Marks, Ranking, RuledOut, Scale, Weight }
-
-pub const lower: Scale = :fitted(:lower_is_better)
-pub const higher: Scale = :fitted(:higher_is_better)
-
-// Each item is a price and a quality.
-pub const offers: List<(Int, Int)> = [(1000000, 40), (1100000, 70), (1500000, 90), (1250000, 65)]
-
-pub fn ranked(items: [(Int, Int)], price: Scale, quality: Scale) -> Ranking {
-  rankdial.rank_on_scales(items, item => item.0, price, item => item.1, quality)
-}
-
-pub fn marks(ranking: Ranking) -> List<Text> {
-  ranking.marks().map(each => "{each.item}: {each.first} {each.second}")
-}
-
-pub fn crossings(ranking: Ranking) -> List<Text> {
-  ranking.crossings().map(crossing => {
-    ties = crossing.ties.map(tie => "place {tie.place}, {tie.before} to {tie.after}")
-    "{crossing.weight}: {ties.join("; ")}"
-  })
-}
-
-pub fn leaders(ranking: Ranking) -> List<Text> {
-  ranking.leaders().map(stay => "{stay.item} {stay.range}")
-}
-
-pub fn top(ranking: Ranking, count: Size) -> List<Text> {
-  ranking.top_ranges(count).map(ranges => ranges.map(range => "{range}").join(" "))
-}
-
-pub fn check_four_offers(ranking: Ranking) {
-  expect ranking.ruled_out().is_empty()
-  expect marks(ranking) == ["0: 1 0", "1: 4/5 3/5", "2: 0 1", "3: 1/2 1/2"]
-  expect crossings(ranking) == [
-    "1/4: place 0, [0, 1] to [1, 0]",
-    "1/2: place 1, [0, 3, 2] to [2, 3, 0]",
-    "2/3: place 0, [1, 2] to [2, 1]",
-  ]
-
-  expect ranking.order_at(Weight(1, 2)) == [1, 0, 2, 3]
-  expect leaders(ranking) == ["0 [0, 1/4]", "1 (1/4, 2/3]", "2 (2/3, 1]"]
+import rankdial { Ends, Mark, Marks, RuledOut, Weight }
+import ./helpers {
+  PairScorer, Scorer, check_four_offers, check_scored_once, crossings, higher, leaders, lower,
+  marks, offers, ranked, top,
 }
 
 test "fitted scales give prices in cents no more say than quality" {
@@ -50,9 +12,8 @@ test "fitted scales give prices in cents no more say than quality" {
 }
 
 test "a ranking on scales can cover a narrower range" {
-  (from, to) = (Weight(1, 3), Weight(1, 2))
-  ranking = rankdial.rank_on_scales(offers, item => item.0, lower, item => item.1, higher, from, to)
-  expect crossings(ranking) == ["1/2: place 1, [0, 3, 2] to [2, 3, 0]"]
+  ranking = ranked(offers, lower, higher, Weight(1, 3), Weight(1, 2))
+  expect crossings(ranking) == ["at 1/2, place 1: [0, 3, 2] becomes [2, 3, 0]"]
   expect leaders(ranking) == ["1 [1/3, 1/2]"]
 }
 
@@ -67,7 +28,7 @@ test "an item that's ruled out moves no end, takes no place, and keeps its index
   expect ranking.ends().0 == Ends { worst: 1500000, best: 1000000 }
   expect ranking.order_at(Weight.zero()) == [1, 2, 4, 3]
   expect leaders(ranking) == ["1 [0, 1/4]", "2 (1/4, 2/3]", "3 (2/3, 1]"]
-  expect crossings(ranking)[1] == "1/2: place 1, [1, 4, 3] to [3, 4, 1]"
+  expect crossings(ranking)[1] == "at 1/2, place 1: [1, 4, 3] becomes [3, 4, 1]"
   expect top(ranking, 5) == ["", "[0, 1]", "[0, 1]", "[0, 1]", "[0, 1]"]
 }
 
@@ -80,7 +41,7 @@ test "scores beyond best count as identical, and a score exactly at worst stays"
   ]
 
   expect marks(ranking) == ["0: 1/2 1", "1: 1/2 1", "2: 3/4 0"]
-  expect crossings(ranking) == ["1/5: place 0, [2, 0, 1] to [0, 1, 2]"]
+  expect crossings(ranking) == ["at 1/5, place 0: [2, 0, 1] becomes [0, 1, 2]"]
   expect ranking.order_at(Weight.one()) == [0, 1, 2]
   expect leaders(ranking) == ["2 [0, 1/5)", "0 [1/5, 1]"]
   expect top(ranking, 2) == ["[0, 1]", "[1/5, 1]", "[0, 1/5)", "", ""]
@@ -92,7 +53,7 @@ test "every mark is 1 on a fitted scale whose ends are equal" {
   expect marks(ranking) == ["0: 0 1", "1: 1 1", "2: 1/2 1"]
   expect ranking.order_at(Weight(1, 2)) == [1, 2, 0]
   expect ranking.order_at(Weight.one()) == [0, 1, 2]
-  expect crossings(ranking) == ["1: place 0, [1, 2, 0] to [0, 2, 1]"]
+  expect crossings(ranking) == ["at 1, place 0: [1, 2, 0] becomes [0, 2, 1]"]
 }
 
 test "ruling out every item is no refusal" {
@@ -115,7 +76,7 @@ test "scores far outside a stated scale don't count toward the limit" {
   ]
 
   expect marks(ranking) == ["0: 1 0", "1: 1/2 1"]
-  expect crossings(ranking) == ["1/3: place 0, [0, 1] to [1, 0]"]
+  expect crossings(ranking) == ["at 1/3, place 0: [0, 1] becomes [1, 0]"]
 }
 
 test "long scales are exact if their lengths share enough factors" {
@@ -134,23 +95,18 @@ test "a ranking without scales has no ends or marks, and rules nobody out" {
   expect ranking.marks().is_empty() and ranking.ruled_out().is_empty()
 }
 
-test "each score function is called once for each item, even one that's ruled out" {
-  var firsts = List<Int>(), seconds = List<Int>()
+test "each score function is called once for each item, even one that's ruled out"
+    with Scorer = PairScorer {} {
+  items = [(3, 3), (1, 1), (2, 2)]
   ranking = rankdial.rank_on_scales(
-    [3, 1, 2],
-    n => {
-      firsts.push(n)
-      n
-    },
+    items,
+    item => Scorer.first(item),
     :stated(worst: 2, best: 9),
-    n => {
-      seconds.push(n)
-      n
-    },
+    item => Scorer.second(item),
     lower,
   )
   expect ranking.order_at(Weight.one()) == [2, 0]
-  expect firsts == [3, 1, 2] and seconds == [3, 1, 2]
+  check_scored_once(items)
 }
 
 test "marks are exact in a long list whose only fractional ones come last" {
@@ -164,6 +120,6 @@ test "marks are exact in a long list whose only fractional ones come last" {
 test "of two offers at one price, the earlier leads where only price counts" {
   ranking = ranked([(100, 10), (100, 90)], lower, higher)
   expect marks(ranking) == ["0: 1 0", "1: 1 1"]
-  expect "{ranking.crossings()}" == "[at 0, place 0: [0, 1] becomes [1, 0]]"
+  expect crossings(ranking) == ["at 0, place 0: [0, 1] becomes [1, 0]"]
   expect leaders(ranking) == ["0 [0, 0]", "1 (0, 1]"]
 }

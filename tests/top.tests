@@ -1,35 +1,31 @@
 import rankdial { Range, Weight }
+import ./helpers { top }
 import ./model { Fraction, Scores, SmallScore, Twelfths, real_ranking, scores }
 
-fn shown(ranges: [List<Range>]) -> List<Text> {
-  ranges.map(of_item => of_item.map(range => "{range}").join(" "))
-}
-
 test "the lead passes from item to item, and the earlier one has it at a crossing" {
-  leaders = real_ranking(scores([(0, 9), (7, 7), (9, 0), (1, 1)])).leaders()
-  expect leaders.map(stay => "{stay.item} {stay.range}")
-    == ["2 [0, 2/9)", "1 [2/9, 7/9)", "0 [7/9, 1]"]
+  ranking = real_ranking(scores([(0, 9), (7, 7), (9, 0), (1, 1)]))
+  expect helpers.leaders(ranking) == ["2 [0, 2/9)", "1 [2/9, 7/9)", "0 [7/9, 1]"]
 }
 
 test "an item can leave the top two and come back" {
   ranking = real_ranking(scores([(5, 5), (12, 0), (0, 12)]))
-  expect shown(ranking.top_ranges(2)) == ["[0, 5/12] [7/12, 1]", "[0, 7/12)", "(5/12, 1]"]
+  expect top(ranking, 2) == ["[0, 5/12] [7/12, 1]", "[0, 7/12)", "(5/12, 1]"]
 }
 
 test "an item can lead at just one weight" {
   ranking = real_ranking(scores([(2, 2), (4, 0), (0, 4)]))
-  expect shown(ranking.top_ranges(1)) == ["[1/2, 1/2]", "[0, 1/2)", "(1/2, 1]"]
+  expect top(ranking, 1) == ["[1/2, 1/2]", "[0, 1/2)", "(1/2, 1]"]
 }
 
 test "an item can drop out at just one weight" {
   ranking = real_ranking(scores([(4, 0), (0, 4), (2, 2)]))
-  expect shown(ranking.top_ranges(2)) == ["[0, 1/2]", "[1/2, 1]", "[0, 1/2) (1/2, 1]"]
+  expect top(ranking, 2) == ["[0, 1/2]", "[1/2, 1]", "[0, 1/2) (1/2, 1]"]
 }
 
 test "nobody is in the top 0, and everybody is in a top that has room for all" {
   ranking = real_ranking(scores([(1, 0), (0, 1)]))
-  expect shown(ranking.top_ranges(0)) == ["", ""]
-  expect shown(ranking.top_ranges(each(2, 3, 1 << 56))) == ["[0, 1]", "[0, 1]"]
+  expect top(ranking, 0) == ["", ""]
+  expect top(ranking, each(2, 3, 1 << 56)) == ["[0, 1]", "[0, 1]"]
   expect real_ranking([]).leaders().is_empty()
 }
 
@@ -89,7 +85,7 @@ test "a crossing just short of the end of the range isn't taken for the end" {
   ranking = real_ranking(scores([(large, 0), (0, 1)]))
   crossing = Weight(large, large + 1)
   expect crossing.to_float() == 1.0
-  expect shown(ranking.top_ranges(1)) == ["[0, {crossing}]", "({crossing}, 1]"]
+  expect top(ranking, 1) == ["[0, {crossing}]", "({crossing}, 1]"]
 
   [early, late] = ranking.leaders() else { panic("expected two leaders") }
   expect early.range.has(crossing) and not early.range.has(Weight.one())
@@ -102,7 +98,7 @@ test "a crossing just past the start of the range isn't taken for the start" {
   ranking = real_ranking(scores([(0, large), (large + 1, 0)]), from, to)
   crossing = Weight(large + 1, 2 * large + 1)
   expect crossing.to_float() == 0.5
-  expect shown(ranking.top_ranges(1)) == ["[{crossing}, 1]", "[1/2, {crossing})"]
+  expect top(ranking, 1) == ["[{crossing}, 1]", "[1/2, {crossing})"]
 
   [early, late] = ranking.leaders() else { panic("expected two leaders") }
   expect early.range.has(Weight(1, 2)) and not early.range.has(crossing)

@@ -1,13 +1,11 @@
 import rankdial { Ends, OutsideRange, Ranking, RuledOut, ScalesTooLong, UnknownItem, Weight }
-import ./limit { ends }
-import ./scales { check_four_offers, crossings, higher, leaders, lower, marks, offers, ranked, top }
+import ./helpers {
+  PairScorer, Scorer, check_four_offers, check_scored_once, crossings, ends, higher, leaders, lower,
+  marks, offers, only_withdrawn, ranked, top,
+}
 
 fn on_stated_scales() -> Ranking {
   ranked(offers, :stated(worst: 1500000, best: 1000000), :stated(worst: 40, best: 90))
-}
-
-fn only_withdrawn(item: Size) -> RuledOut {
-  RuledOut { item, by_first: false, by_second: false, withdrawn: true }
 }
 
 test "a withdrawn offer is ruled out, and the first ranking keeps its answers" {
@@ -15,7 +13,7 @@ test "a withdrawn offer is ruled out, and the first ranking keeps its answers" {
   ranking = original.withdraw(1)
   expect ranking.ruled_out() == [only_withdrawn(1)]
   expect marks(ranking) == ["0: 1 0", "2: 0 1", "3: 1/2 1/2"]
-  expect crossings(ranking) == ["1/2: place 0, [0, 3, 2] to [2, 3, 0]"]
+  expect crossings(ranking) == ["at 1/2, place 0: [0, 3, 2] becomes [2, 3, 0]"]
   expect ranking.order_at(Weight(1, 2)) == [0, 2, 3]
   expect leaders(ranking) == ["0 [0, 1/2]", "2 (1/2, 1]"]
   expect leaders(original) == ["0 [0, 1/4]", "1 (1/4, 2/3]", "2 (2/3, 1]"]
@@ -25,37 +23,31 @@ test "a withdrawn offer is ruled out, and the first ranking keeps its answers" {
 test "a withdrawn offer leaves its tie, and has no ranges" {
   ranking = ranked(offers, lower, higher).withdraw(3)
   expect crossings(ranking) == [
-    "1/4: place 0, [0, 1] to [1, 0]",
-    "1/2: place 1, [0, 2] to [2, 0]",
-    "2/3: place 0, [1, 2] to [2, 1]",
+    "at 1/4, place 0: [0, 1] becomes [1, 0]",
+    "at 1/2, place 1: [0, 2] becomes [2, 0]",
+    "at 2/3, place 0: [1, 2] becomes [2, 1]",
   ]
 
   expect top(ranking, 3) == ["[0, 1]", "[0, 1]", "[0, 1]", ""]
 }
 
-test "a withdrawal without scales keeps the range, and scores nothing again" {
+test "a withdrawal without scales keeps the range, and scores nothing again"
+    with Scorer = PairScorer {} {
   items = [(10, 0), (9, 9), (0, 10), (10, 0)]
-  var first_calls = 0, second_calls = 0
   original = rankdial.rank(
     items,
-    item => {
-      first_calls += 1
-      item.0
-    },
-    item => {
-      second_calls += 1
-      item.1
-    },
+    item => Scorer.first(item),
+    item => Scorer.second(item),
     Weight(1, 4),
     Weight(3, 4),
   )
   ranking = original.withdraw(1)
   expect ranking.ruled_out() == [only_withdrawn(1)]
   expect ranking.ends() is (none, none) and ranking.marks().is_empty()
-  expect crossings(ranking) == ["1/2: place 0, [0, 3, 2] to [2, 0, 3]"]
+  expect crossings(ranking) == ["at 1/2, place 0: [0, 3, 2] becomes [2, 0, 3]"]
   expect top(ranking, 2) == ["[1/4, 3/4]", "", "[1/2, 3/4]", "[1/4, 1/2)"]
   expect ranking.order_at(Weight.zero()) fails OutsideRange { .. }
-  expect first_calls == 4 and second_calls == 4
+  check_scored_once(items)
 }
 
 test "an item that a score ruled out can be withdrawn, and is listed once with every reason" {
@@ -112,13 +104,10 @@ test "a withdrawal is refused if the new marks are over the limit" {
   long = 1 << 32
   original = ranked([(0, 0), (long, long - 1), (long, long), (1, 1)], higher, higher)
   expect original.withdraw(1).withdraw(2).order_at(Weight.one()) == [3, 0]
-  _ = original.withdraw(2) catch ScalesTooLong(refusal) {
-    expect refusal.first == Ends { worst: 0, best: long }
-    expect refusal.second == Ends { worst: 0, best: long - 1 }
-    return
+  expect original.withdraw(2) fails ScalesTooLong {
+    first: some(Ends { worst: 0, best: 4294967296 }),
+    second: some(Ends { worst: 0, best: 4294967295 }),
   }
-
-  panic("expected a refusal")
 }
 
 fn with_two_outliers() -> Ranking {
@@ -151,19 +140,13 @@ test "withdrawing an empty list changes no answer" {
   check_four_offers(ranking)
 }
 
-test "a list may be in any order, repeat an index, and name items that are ruled out" {
-  var first_calls = 0, second_calls = 0
+test "a list may be in any order, repeat an index, and name items that are ruled out"
+    with Scorer = PairScorer {} {
   original = rankdial.rank_on_scales(
     offers,
-    offer => {
-      first_calls += 1
-      offer.0
-    },
+    offer => Scorer.first(offer),
     lower,
-    offer => {
-      second_calls += 1
-      offer.1
-    },
+    offer => Scorer.second(offer),
     higher,
   )
   ranking = original.withdraw_all([3, 0, 3])
@@ -174,7 +157,7 @@ test "a list may be in any order, repeat an index, and name items that are ruled
   emptied = ranking.withdraw_all([2, 0, 1])
   expect emptied.order_at(Weight(each(0..=2), 2)).is_empty() and emptied.ends() is (none, none)
   check_four_offers(original)
-  expect first_calls == 4 and second_calls == 4
+  check_scored_once(offers)
 }
 
 test "a withdrawal keeps a range of one weight" {
