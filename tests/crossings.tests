@@ -1,5 +1,6 @@
 import rankdial { BackwardRange, Crossing, Tie, Weight }
-import ./model { Fraction, Scores, SmallScore, Twelfths, real_ranking, scores }
+import ./inputs { SmallScore, Twelfths, real_ranking, scores }
+import ./model { Fraction, Scores }
 
 test "two items cross at an exact fraction" {
   expect real_ranking(scores([(6, 7), (9, 1)])).crossings()
@@ -45,8 +46,8 @@ fn check_crossings(items: [Scores], from: Fraction, to: Fraction) {
 }
 
 test "crossings match the model" (pairs: [(SmallScore, SmallScore)], a: Twelfths, b: Twelfths) {
-  (from, to) = model.range_of(a, b)
-  check_crossings(model.few_scores(pairs), from, to)
+  (from, to) = inputs.range_of(a, b)
+  check_crossings(inputs.few_scores(pairs), from, to)
 }
 
 test "crossings match the model for scores of any size" (items: [Scores]) {
@@ -58,12 +59,12 @@ test "crossings that a float can't tell apart match the model" (
   a: Twelfths,
   b: Twelfths,
 ) {
-  (from, to) = model.range_of(a, b)
-  check_crossings(model.crowded_scores(parts), from, to)
+  (from, to) = inputs.range_of(a, b)
+  check_crossings(inputs.crowded_scores(parts), from, to)
 }
 
 test "no pair reverses twice, and identical items never do" (pairs: [(SmallScore, SmallScore)]) {
-  items = model.few_scores(pairs)
+  items = inputs.few_scores(pairs)
   var reversed = Set<(Size, Size)>()
   for tie in real_ranking(items).crossings().flat_map(crossing => crossing.ties) {
     for at, a in tie.before {
@@ -78,7 +79,7 @@ test "no pair reverses twice, and identical items never do" (pairs: [(SmallScore
 }
 
 test "crossings and orders match the model for every mix of extreme scores" {
-  items = model.extreme_scores()
+  items = inputs.extreme_scores()
   check_crossings(items, model.zero, model.one)
 
   ranking = real_ranking(items)

@@ -1,201 +1,10 @@
-// Compares rankings on scales with a slow model, which keeps each mark as a fraction of its own.
-import big { Integer }
-import rankdial {
-  Crossing, Direction, Ends, EqualEnds, Mark, Marks, Ranking, RuledOut, Scale, ScalesTooLong, Score,
-  Stay, Tie, Weight,
-}
-import ./model { Fraction, Scores, SmallScore, Twelfths }
+// Compares rankings on scales with a slow model.
+import rankdial { Direction, EqualEnds, RuledOut, Scale, ScalesTooLong }
 
-type SmallScale = stated(SmallScore, SmallScore) | fitted(Direction)
-
-// The ends are spread out, so that a scale often keeps most of the items.
-fn SmallScale.scale(self) -> Scale {
-  match self {
-    :stated(worst, best) => :stated(2 * worst, best)
-    :fitted(direction) => :fitted(direction)
-  }
-}
-
-data Request {
-  items: List<Scores>,
-  first: Scale,
-  second: Scale,
-  from: Fraction = model.zero,
-  to: Fraction = model.one,
-  withdrawn: List<Size> = [],
-  is_at_once: Bool = false,
-}
-
-fn Request.real_ranking(self) -> Ranking {
-  (from, to) = (@from.weight(), @to.weight())
-  ranking = rankdial.rank_on_scales(
-    @items,
-    item => item.first,
-    @first,
-    item => item.second,
-    @second,
-    from,
-    to,
-  )
-  if @is_at_once { ranking.withdraw_all(@withdrawn) } else { withdraw_each(ranking, @withdrawn) }
-}
-
-fn withdraw_each(take ranking: Ranking, items: [Size]) -> Ranking {
-  for item in items { ranking = ranking.withdraw(item) }
-  ranking
-}
-
-// (score - worst) / (best - worst), with a positive denominator.
-fn share(worst: Int, best: Int, score: Int) -> Fraction {
-  span = i128(best) - worst
-  Fraction { numerator: (i128(score) - worst) * span.sign(), denominator: span.abs() }
-}
-
-fn misses(scale: Scale, score: Int) -> Bool {
-  scale is :stated(worst, best) and share(worst, best, score).numerator < 0
-}
-
-fn model_ends(scale: Scale, scores: [Int]) -> Ends? {
-  if scale is :stated(worst, best) { return Ends { worst, best } }
-  var worst_first = scores.sorted()
-  if scale is :fitted(:lower_is_better) { worst_first.reverse() }
-  Ends { worst: try worst_first.first(), best: try worst_first.last() }
-}
-
-fn model_mark(ends: Ends?, score: Int) -> Fraction {
-  Ends { worst, best } = ends else panic("an item remains, so its scales have ends")
-  mark = share(worst, best, score)
-  if worst == best or mark.numerator > mark.denominator { model.one } else { mark }
-}
-
-fn gcd(a: i128, b: i128) -> i128 {
-  if b == 0 { a } else { gcd(b, a % b) }
-}
-
-fn reduced(mark: Fraction) -> Mark {
-  divisor = gcd(mark.numerator, mark.denominator)
-  Mark { numerator: Int(mark.numerator / divisor), denominator: Int(mark.denominator / divisor) }
-}
-
-data Marked { item: Size, first: Fraction, second: Fraction }
-
-// The least common multiple of the marks' denominators, in lowest terms, if it's within the limit.
-fn common_denominator(marked: [Marked]) -> Int? {
-  var multiple = 1
-  for mark in marked.map(each => each.first) + marked.map(each => each.second) {
-    denominator = mark.denominator / gcd(mark.numerator, mark.denominator)
-    multiple = try model.times(multiple, denominator / gcd(denominator, multiple)).to_int()
-  }
-
-  multiple
-}
-
-// The numerator and the denominator of (1 - at) * first + at * second.
-fn Marked.blend(self, at: Fraction) -> (Integer, Integer) {
-  first = product(at.denominator - at.numerator, @first.numerator, @second.denominator)
-  second = product(at.numerator, @second.numerator, @first.denominator)
-  (first.add(second), product(at.denominator, @first.denominator, @second.denominator))
-}
-
-fn product(a: i128, b: i128, c: i128) -> Integer { model.times(a, b).mul(Integer.from_i128(c)) }
-
-fn direct_sort(marked: [Marked], at: Fraction) -> List<Size> {
-  var blends = marked.map(each => (each.item, each.blend(at)))
-  blends.sort_with(((_, a), (_, b)) => a.0.mul(b.1).compare(b.0.mul(a.1)) > 0)
-  blends.map(((item, _)) => item)
-}
-
-fn renumbered(crossings: [Crossing], index_of: fn(Size) -> Size) -> List<Crossing> {
-  crossings.map(crossing => Crossing {
-    weight: crossing.weight,
-    ties: crossing.ties.map(tie => {
-      Tie { place: tie.place, before: tie.before.map(index_of), after: tie.after.map(index_of) }
-    }),
-  })
-}
-
-fn has_reason(verdict: RuledOut) -> Bool {
-  verdict.by_first or verdict.by_second or verdict.withdrawn
-}
-
-fn check_against_model(request: Request) {
-  for (score, scale) in [(Score.first, request.first), (Score.second, request.second)] {
-    if scale is :stated(worst, best) and worst == best {
-      _ = request.real_ranking() catch EqualEnds(refusal) {
-        expect refusal == EqualEnds { score, number: worst }
-        return
-      }
-
-      panic("expected a refusal")
-    }
-  }
-
-  verdicts = List.filled_by(request.items.size, item => RuledOut {
-    item,
-    by_first: misses(request.first, request.items[item].first),
-    by_second: misses(request.second, request.items[item].second),
-    withdrawn: request.withdrawn.has(item),
-  })
-
-  remaining = verdicts.filter(each => not has_reason(each)).map(each => each.item)
-  first = model_ends(request.first, remaining.map(item => request.items[item].first))
-  second = model_ends(request.second, remaining.map(item => request.items[item].second))
-  marked = remaining.map(item => Marked {
-    item,
-    first: model_mark(first, request.items[item].first),
-    second: model_mark(second, request.items[item].second),
-  })
-
-  multiple = common_denominator(marked)
-  ranking = request.real_ranking() catch ScalesTooLong(refusal) {
-    expect multiple is none and refusal == ScalesTooLong { first, second }
-    return
-  }
-
-  expect ranking.ends() == (first, second)
-  expect ranking.ruled_out() == verdicts.filter(has_reason)
-
-  expect ranking.marks().map(each => (each.item, each.first, each.second))
-    == marked.map(each => (each.item, reduced(each.first), reduced(each.second)))
-  denominator = multiple else panic("expected a refusal")
-  check_answers(ranking, request.items.size, request.from, request.to, marked, denominator)
-}
-
-fn check_answers(
-  ranking: Ranking,
-  item_count: Size,
-  from: Fraction,
-  to: Fraction,
-  marked: [Marked],
-  multiple: Int,
-) {
-  // The model of crossings takes whole numbers.
-  whole = marked.map(each => Scores {
-    first: Int(each.first.numerator * multiple / each.first.denominator),
-    second: Int(each.second.numerator * multiple / each.second.denominator),
-  })
-
-  expect ranking.crossings() == renumbered(model.crossings(whole, from, to), at => marked[at].item)
-
-  leaders = ranking.leaders()
-  tops = List.filled_by(item_count + 2, count => ranking.top_ranges(count))
-  for top in tops {
-    expect top.size == item_count
-    expect ranking.ruled_out().all(each => top[each.item].is_empty())
-  }
-
-  for at in model.telling_weights(whole, from, to) {
-    (weight, order) = (at.weight(), direct_sort(marked, at))
-    expect ranking.order_at(weight) == order
-    expect leaders.filter(stay => stay.range.has(weight)).map(stay => stay.item)
-      == order.first_items(1)
-    for count, top in tops {
-      for item, ranges in top {
-        expect ranges.any(range => range.has(weight)) == order.first_items(count).has(item)
-      }
-    }
-  }
-}
+import ./comparisons { check_against_model, check_alike, check_answers }
+import ./inputs { LargeScore, Request, SmallScale, SmallScore, Twelfths, indexes, withdraw_each }
+import ./model { Fraction, Scores }
+import ./scales_model { Answers, Marked, misses }
 
 test "a ranking on scales matches the model" (
   pairs: [(SmallScore, SmallScore)],
@@ -204,8 +13,8 @@ test "a ranking on scales matches the model" (
   a: Twelfths,
   b: Twelfths,
 ) {
-  (from, to) = model.range_of(a, b)
-  request = Request { items: model.few_scores(pairs), first: first.scale(), second: second.scale() }
+  (from, to) = inputs.range_of(a, b)
+  request = inputs.small_request(pairs, first, second)
   check_against_model(request)
   check_against_model(Request { ..request, from, to })
 }
@@ -233,30 +42,11 @@ test "extreme scores match the model on scales at and just over the limit" {
   ]
 
   check_against_model(Request {
-    items: model.extreme_scores(),
+    items: inputs.extreme_scores(),
     first: each(scales),
     second: each(scales),
   })
 }
-
-// `index_of` gives the index in the second ranking of each item in the first.
-fn check_alike(ranking: Ranking, other: Ranking, index_of: fn(Size) -> Size) {
-  expect other.marks() == ranking.marks().map(each => Marks { ..each, item: index_of(each.item) })
-  expect other.crossings() == renumbered(ranking.crossings(), index_of)
-  expect other.leaders()
-    == ranking.leaders().map(stay => Stay { ..stay, item: index_of(stay.item) })
-  for step in 0..=12 {
-    expect other.order_at(Weight(step, 12)) == ranking.order_at(Weight(step, 12)).map(index_of)
-  }
-
-  for count in 0..=ranking.marks().size + 1 {
-    top = other.top_ranges(count)
-    for item, ranges in ranking.top_ranges(count) { expect top[index_of(item)] == ranges }
-  }
-}
-
-// Two scales of such scores are often over the limit, and they leave room for a factor of 2^15.
-type LargeScore = Int where -(1 << 47) <= it <= 1 << 47
 
 // A small scale's ends still fit in an Int with this as a factor and an offset. Its length may not.
 type Huge = Int where -(1 << 60) <= it <= 1 << 60
@@ -310,17 +100,9 @@ test "changing a score's unit or its zero changes no answer" (
   b: Conversion,
   picks: [u8],
 ) {
-  request = Request { items: model.few_scores(pairs), first: first.scale(), second: second.scale() }
+  request = inputs.small_request(pairs, first, second)
   check_conversion(request, a, b)
   check_conversion(Request { ..request, withdrawn: indexes(picks, request.items.size) }, a, b)
-}
-
-fn fitted_request(
-  pairs: [(LargeScore, LargeScore)],
-  directions: (Direction, Direction),
-) -> Request {
-  items = pairs.first_items(6).map(((first, second)) => Scores { first, second })
-  Request { items, first: :fitted(directions.0), second: :fitted(directions.1) }
 }
 
 test "changing a score's unit or its zero doesn't change whether it's over the limit" (
@@ -332,7 +114,7 @@ test "changing a score's unit or its zero doesn't change whether it's over the l
 ) {
   if factors.0 == 0 or factors.1 == 0 { return }
   (a, b) = (Conversion { factor: factors.0, offset }, Conversion { factor: factors.1, offset })
-  request = fitted_request(pairs, directions)
+  request = inputs.fitted_request(pairs, directions)
   check_conversion(request, a, b)
   check_conversion(Request { ..request, withdrawn: indexes(picks, request.items.size) }, a, b)
 }
@@ -344,7 +126,7 @@ test "adding an item that's ruled out changes nothing about the others but their
   added: Scores,
   position: u8,
 ) {
-  request = Request { items: model.few_scores(pairs), first: first.scale(), second: second.scale() }
+  request = inputs.small_request(pairs, first, second)
   if not misses(request.first, added.first) and not misses(request.second, added.second) { return }
 
   at = Int(position) % (request.items.size + 1)
@@ -353,11 +135,6 @@ test "adding an item that's ruled out changes nothing about the others but their
   other = longer.real_ranking()
   expect other.ends() == ranking.ends()
   check_alike(ranking, other, item => if item < at { item } else { item + 1 })
-}
-
-// A few indexes into a list of this size, in any order, and often with repeats.
-fn indexes(picks: [u8], size: Size) -> List<Size> {
-  if size == 0 { [] } else { picks.first_items(5).map(pick => Size(Int(pick) % size)) }
 }
 
 // Checks the ranking with the items withdrawn at once, and then after each single withdrawal, up to
@@ -381,14 +158,14 @@ test "withdrawals on scales match the model" (
   b: Twelfths,
   picks: [u8],
 ) {
-  (items, (from, to)) = (model.few_scores(pairs), model.range_of(a, b))
-  request = Request { items, first: first.scale(), second: second.scale(), from, to }
-  check_withdrawals(request, indexes(picks, items.size))
+  (from, to) = inputs.range_of(a, b)
+  request = Request { ..inputs.small_request(pairs, first, second), from, to }
+  check_withdrawals(request, indexes(picks, request.items.size))
 }
 
 test "withdrawals that move an end at the limit match the model" {
   high = Int.max_value()
-  items = model.scores([(0, 0), (high, high), (high, high - 1), (49, high / 49), (1, 0)])
+  items = inputs.scores([(0, 0), (high, high), (high, high - 1), (49, high / 49), (1, 0)])
   higher: Scale = :fitted(:higher_is_better)
   request = Request { items, first: each(higher, :stated(0, high)), second: higher }
   check_withdrawals(request, [each(0..5), each(0..5)])
@@ -399,7 +176,7 @@ test "withdrawals of large scores match the model" (
   directions: (Direction, Direction),
   picks: [u8],
 ) {
-  request = fitted_request(pairs, directions)
+  request = inputs.fitted_request(pairs, directions)
   check_against_model(request)
   check_withdrawals(request, indexes(picks, request.items.size))
 }
@@ -416,7 +193,7 @@ test "only the items that finally remain are held to the limit" (
   picks: [u8],
 ) {
   drawn = pairs.first_items(4).map(((first, second)) => (near_an_end(first), near_an_end(second)))
-  items = model.scores([(far_end, far_end)] + drawn + [(0, 0)])
+  items = inputs.scores([(far_end, far_end)] + drawn + [(0, 0)])
   check_against_model(Request {
     items,
     first: :fitted(:lower_is_better),
@@ -432,7 +209,7 @@ test "withdrawals without scales match the model" (
   b: Twelfths,
   picks: [u8],
 ) {
-  (items, (from, to)) = (model.few_scores(pairs), model.range_of(a, b))
+  (items, (from, to)) = (inputs.few_scores(pairs), inputs.range_of(a, b))
   withdrawn = indexes(picks, items.size)
   var ruled_out = List<RuledOut>(), remaining = List<Marked>()
   for item, scores in items {
@@ -447,10 +224,10 @@ test "withdrawals without scales match the model" (
     }
   }
 
-  original = model.real_ranking(items, from, to)
+  expected = Answers { ends: (none, none), ruled_out, marked: remaining, denominator: 1 }
+  original = inputs.real_ranking(items, from, to)
   for ranking in [withdraw_each(original, withdrawn), original.withdraw_all(withdrawn)] {
-    expect ranking.ruled_out() == ruled_out
-    check_answers(ranking, items.size, from, to, remaining, 1)
+    check_answers(ranking, expected, from, to)
   }
 }
 
@@ -460,10 +237,10 @@ test "withdrawing the same items in another order, again, or at once changes no 
   second: SmallScale,
   picks: [u8],
 ) {
-  request = Request { items: model.few_scores(pairs), first: first.scale(), second: second.scale() }
+  request = inputs.small_request(pairs, first, second)
   withdrawn = indexes(picks, request.items.size)
   on_scales = request.real_ranking() catch EqualEnds(_) { return }
-  for original in [on_scales, model.real_ranking(request.items)] {
+  for original in [on_scales, inputs.real_ranking(request.items)] {
     ranking = withdraw_each(original, withdrawn)
     mixed = withdrawn.reversed() + withdrawn
     for other in [

@@ -1,52 +1,13 @@
 // A slow, plain model, which tries every pair and sorts at every weight. It works in big integers,
 // and uses none of the package's arithmetic.
 import big { Integer }
-import rankdial { Crossing, Ranking, Tie, Weight }
+import rankdial { Crossing, Tie, Weight }
 
 pub data Scores { first: Int, second: Int }
 pub data Fraction { numerator: i128, denominator: i128 }
 
-// With so few values, most lists have identical items, and crossings that coincide.
-pub type SmallScore = Int where -3 <= it <= 3
-pub type Twelfths = Int where 0 <= it <= 12
-
-const huge = 1 << 58
-
 pub const zero = Fraction { numerator: 0, denominator: 1 }
 pub const one = Fraction { numerator: 1, denominator: 1 }
-
-pub fn scores(pairs: [(Int, Int)]) -> List<Scores> {
-  pairs.map(((first, second)) => Scores { first, second })
-}
-
-// The model is too slow for long lists.
-pub fn few_scores(pairs: [(SmallScore, SmallScore)]) -> List<Scores> {
-  pairs.first_items(14).map(((first, second)) => Scores { first, second })
-}
-
-// Each score is a huge multiple of one small number, plus another. So crossings that would have
-// coincided are split by less than a float can show.
-pub fn crowded_scores(items: [(SmallScore, SmallScore, SmallScore, SmallScore)]) -> List<Scores> {
-  items.first_items(8).map(((a, b, c, d)) => Scores { first: a * huge + b, second: c * huge + d })
-}
-
-pub fn extreme_scores() -> List<Scores> {
-  (low, high) = (Int.min_value(), Int.max_value())
-  extremes = [low, low + 1, 0, high - 1, high]
-  extremes.flat_map(first => extremes.map(second => Scores { first, second }))
-}
-
-pub fn range_of(a: Twelfths, b: Twelfths) -> (Fraction, Fraction) {
-  (
-    Fraction { numerator: min(a, b), denominator: 12 },
-    Fraction { numerator: max(a, b), denominator: 12 },
-  )
-}
-
-// The package's answer, to compare with the model's.
-pub fn real_ranking(items: [Scores], from: Fraction = zero, to: Fraction = one) -> Ranking {
-  rankdial.rank(items, item => item.first, item => item.second, from.weight(), to.weight())
-}
 
 pub fn Fraction.weight(self) -> Weight {
   Weight.from_parts(u64(@denominator - @numerator), u64(@numerator))

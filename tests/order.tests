@@ -1,7 +1,8 @@
 import random
 import rankdial { OutsideRange, Weight }
 import ./helpers { PairScorer, Scorer, check_scored_once }
-import ./model { Fraction, Scores, SmallScore, Twelfths, real_ranking, scores }
+import ./inputs { SmallScore, Twelfths, real_ranking, scores }
+import ./model { Fraction, Scores }
 
 test "the order flips at a crossing, and is the input order exactly there" {
   ranking = real_ranking(scores([(2, 2), (0, 4), (4, 0)]))
@@ -18,7 +19,7 @@ test "identical items keep their input order as others pass them" {
 }
 
 test "a weight outside the range is refused" {
-  (from, to) = model.range_of(3, 9)
+  (from, to) = inputs.range_of(3, 9)
   ranking = real_ranking(scores([(1, 0), (0, 1)]), from, to)
   expect ranking.order_at(Weight(each(0, 24, 76, 100), 100)) fails OutsideRange { .. }
   expect ranking.order_at(Weight(25, 100)) == [0, 1]
@@ -26,8 +27,8 @@ test "a weight outside the range is refused" {
 }
 
 test "the order is a direct sort's" (pairs: [(SmallScore, SmallScore)], a: Twelfths, b: Twelfths) {
-  items = model.few_scores(pairs)
-  (from, to) = model.range_of(a, b)
+  items = inputs.few_scores(pairs)
+  (from, to) = inputs.range_of(a, b)
   ranking = real_ranking(items, from, to)
   for at in model.telling_weights(items, from, to) {
     expect ranking.order_at(at.weight()) == model.order_at(items, at)

@@ -1,6 +1,7 @@
 import rankdial { Range, Weight }
 import ./helpers { top }
-import ./model { Fraction, Scores, SmallScore, Twelfths, real_ranking, scores }
+import ./inputs { SmallScore, Twelfths, real_ranking, scores }
+import ./model { Fraction, Scores }
 
 test "the lead passes from item to item, and the earlier one has it at a crossing" {
   ranking = real_ranking(scores([(0, 9), (7, 7), (9, 0), (1, 1)]))
@@ -67,13 +68,13 @@ fn check_tidy(ranges: [Range]) {
 }
 
 test "the ranges match the model" (pairs: [(SmallScore, SmallScore)], a: Twelfths, b: Twelfths) {
-  (from, to) = model.range_of(a, b)
-  check_ranges(model.few_scores(pairs), from, to)
+  (from, to) = inputs.range_of(a, b)
+  check_ranges(inputs.few_scores(pairs), from, to)
 }
 
 test "the ranges match the model for every three items with scores from 0 to 2" {
   (a, b) = each((0, 12), (0, 6), (6, 12), (4, 8), (6, 6))
-  (from, to) = model.range_of(a, b)
+  (from, to) = inputs.range_of(a, b)
   grid = List.filled_by(9, cell => Scores { first: cell / 3, second: cell % 3 })
   for pick in 0..9 * 9 * 9 {
     check_ranges([grid[pick / 81], grid[pick / 9 % 9], grid[pick % 9]], from, to)
@@ -94,7 +95,7 @@ test "a crossing just short of the end of the range isn't taken for the end" {
 
 test "a crossing just past the start of the range isn't taken for the start" {
   large = 1 << 60
-  (from, to) = model.range_of(6, 12)
+  (from, to) = inputs.range_of(6, 12)
   ranking = real_ranking(scores([(0, large), (large + 1, 0)]), from, to)
   crossing = Weight(large + 1, 2 * large + 1)
   expect crossing.to_float() == 0.5
@@ -110,7 +111,7 @@ test "the ranges match the model for crossings that a float can't tell apart" (
   a: u8,
   b: u8,
 ) {
-  items = model.crowded_scores(parts)
+  items = inputs.crowded_scores(parts)
 
   // The range ends at or beside a crossing, where its neighbors are closest.
   ends = model.telling_weights(items, model.zero, model.one)
@@ -124,5 +125,5 @@ test "the ranges match the model for scores of any size" (items: [Scores]) {
 }
 
 test "the ranges match the model for every mix of extreme scores" {
-  check_ranges(model.extreme_scores(), model.zero, model.one)
+  check_ranges(inputs.extreme_scores(), model.zero, model.one)
 }
