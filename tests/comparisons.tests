@@ -22,6 +22,19 @@ pub fn check_against_model(request: Request) {
   }
 }
 
+// Checks the ranking with the items withdrawn at once, and then after each single withdrawal, up to
+// and including the first refusal.
+pub fn check_withdrawals(take request: Request, items: [Size]) {
+  _ = request.real_ranking() catch _ { return }
+  check_against_model(Request { ..request, withdrawn: items, is_at_once: true })
+
+  for item in items {
+    _ = request.real_ranking() catch _ { return }
+    request.withdrawn.push(item)
+    check_against_model(request)
+  }
+}
+
 // Checks all but the marks, which a ranking without scales doesn't have.
 pub fn check_answers(ranking: Ranking, expected: Answers, from: Fraction, to: Fraction) {
   Answers { ends, ruled_out, marked, denominator } = expected

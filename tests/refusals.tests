@@ -1,6 +1,4 @@
-import rankdial {
-  BackwardRange, Ends, EqualEnds, InvalidWeight, OutsideRange, Scale, ScalesTooLong, Weight,
-}
+import rankdial { BackwardRange, EqualEnds, InvalidWeight, OutsideRange, Scale, Weight }
 import ./helpers { higher, ranked, refusal_of }
 
 test "a weight outside the range is named, with both ends of the range" {
@@ -43,6 +41,11 @@ test "a stated scale with equal ends is named, and the first is checked first" {
   expect "{refusal}" == "the first score's scale has 5 as both its worst and its best"
 }
 
+test "equal ends on the second scale are named as the second's" {
+  refusal = refusal_of(() => ranked([(5, 5)], :stated(0, 10), :stated(7, 7)))
+  expect "{refusal}" == "the second score's scale has 7 as both its worst and its best"
+}
+
 test "a backward range is refused before equal ends, and those before the limit" {
   (from, to) = (Weight.one(), Weight.zero())
   expect ranked([], :stated(5, 5), :stated(7, 7), from, to) fails BackwardRange { .. }
@@ -50,40 +53,6 @@ test "a backward range is refused before equal ends, and those before the limit"
   too_long: Scale = :stated(-1, Int.max_value())
   expect ranked([], too_long, too_long, from, to) fails BackwardRange { .. }
   expect ranked([], too_long, :stated(7, 7)) fails EqualEnds { score: :second, number: 7 }
-}
-
-fn check_too_long(items: [(Int, Int)], first: Ends, second: Ends) {
-  expect refusal_of(() => ranked(items, higher, higher)) is ScalesTooLong(refusal)
-    and refusal == ScalesTooLong { first, second }
-}
-
-test "fitted scales whose marks are over the limit are named by their ends" {
-  long = 1 << 32
-  check_too_long(
-    [(long, 0), (0, long + 1), (1, 1)],
-    Ends { worst: 0, best: long },
-    Ends { worst: 0, best: long + 1 },
-  )
-
-  (low, high) = (Int.min_value(), Int.max_value())
-  check_too_long(
-    [(low, 0), (high, 1), (0, 0)],
-    Ends { worst: low, best: high },
-    Ends { worst: 0, best: 1 },
-  )
-}
-
-test "a refusal over the limit gives the ends and the limit, and suggests rounding" {
-  refusal = refusal_of(() => ranked([(1, 1)], :stated(0, 4294967296), :stated(0, 4294967297)))
-  expect "{refusal}"
-    == "the marks on a scale from 0 to 4294967296 and a scale from 0 to 4294967297 "
-      + "have denominators with a least common multiple above 2^63 - 1, "
-      + "so try rounding the scores to a larger unit"
-}
-
-test "equal ends on the second scale are named as the second's" {
-  refusal = refusal_of(() => ranked([(5, 5)], :stated(0, 10), :stated(7, 7)))
-  expect "{refusal}" == "the second score's scale has 7 as both its worst and its best"
 }
 
 test "an index outside a list of one item is refused in the singular" {

@@ -1,8 +1,12 @@
-import rankdial { Ends, Mark, Marks, RuledOut, Weight }
+import rankdial { Ends, EqualEnds, RuledOut, Scale, Weight }
+import ./comparisons { check_against_model, check_alike }
 import ./helpers {
   PairScorer, Scorer, check_four_offers, check_scored_once, crossings, higher, leaders, lower,
   marks, offers, ranked, top,
 }
+import ./inputs { Request, SmallScale, SmallScore, Twelfths }
+import ./model { Scores }
+import ./scales_model { misses }
 
 test "fitted scales give prices in cents no more say than quality" {
   ranking = ranked(offers, lower, higher)
@@ -15,11 +19,6 @@ test "a ranking on scales can cover a narrower range" {
   ranking = ranked(offers, lower, higher, Weight(1, 3), Weight(1, 2))
   expect crossings(ranking) == ["at 1/2, place 1: [0, 3, 2] becomes [2, 3, 0]"]
   expect leaders(ranking) == ["1 [1/3, 1/2]"]
-}
-
-test "the same offers in other units, on a stated scale, rank alike" {
-  items = [(10000, -380), (11000, -290), (15000, -230), (12500, -305)]
-  check_four_offers(ranked(items, :stated(worst: 15000, best: 10000), higher))
 }
 
 test "an item that's ruled out moves no end, takes no place, and keeps its index" {
@@ -66,29 +65,6 @@ test "ruling out every item is no refusal" {
   expect top(ranking, 3) == ["", "", ""]
 }
 
-test "scores far outside a stated scale don't count toward the limit" {
-  (low, high) = (Int.min_value(), Int.max_value())
-  items = [(low, 0), (50, high), (high, 5), (0, low)]
-  ranking = ranked(items, :stated(worst: 100, best: 0), :stated(worst: 0, best: 10))
-  expect ranking.ruled_out() == [
-    RuledOut { item: 2, by_first: true, by_second: false },
-    RuledOut { item: 3, by_first: false, by_second: true },
-  ]
-
-  expect marks(ranking) == ["0: 1 0", "1: 1/2 1"]
-  expect crossings(ranking) == ["at 1/3, place 0: [0, 1] becomes [1, 0]"]
-}
-
-test "long scales are exact if their lengths share enough factors" {
-  ranking = ranked([(1 << 62, 0), (0, 1)], :stated(0, 1 << 62), :stated(0, 1 << 61))
-  expect ranking.crossings().map(crossing => crossing.weight) == [Weight(1 << 61, (1 << 61) + 1)]
-  expect ranking.marks()[1] == Marks {
-    item: 1,
-    first: Mark { numerator: 0, denominator: 1 },
-    second: Mark { numerator: 1, denominator: 1 << 61 },
-  }
-}
-
 test "a ranking without scales has no ends or marks, and rules nobody out" {
   ranking = rankdial.rank(offers, item => item.0, item => item.1)
   expect ranking.ends() is (none, none)
@@ -122,4 +98,43 @@ test "of two offers at one price, the earlier leads where only price counts" {
   expect marks(ranking) == ["0: 1 0", "1: 1 1"]
   expect crossings(ranking) == ["at 0, place 0: [0, 1] becomes [1, 0]"]
   expect leaders(ranking) == ["0 [0, 0]", "1 (0, 1]"]
+}
+
+test "a ranking on scales matches the model" (
+  pairs: [(SmallScore, SmallScore)],
+  first: SmallScale,
+  second: SmallScale,
+  a: Twelfths,
+  b: Twelfths,
+) {
+  (from, to) = inputs.range_of(a, b)
+  request = inputs.small_request(pairs, first, second)
+  check_against_model(request)
+  check_against_model(Request { ..request, from, to })
+}
+
+test "scores and scales of any size match the model" (
+  items: [Scores],
+  first: Scale,
+  second: Scale,
+) {
+  check_against_model(Request { items: items.first_items(8), first, second })
+}
+
+test "adding an item that's ruled out changes nothing about the others but their indexes" (
+  pairs: [(SmallScore, SmallScore)],
+  first: SmallScale,
+  second: SmallScale,
+  added: Scores,
+  position: u8,
+) {
+  request = inputs.small_request(pairs, first, second)
+  if not misses(request.first, added.first) and not misses(request.second, added.second) { return }
+
+  at = Int(position) % (request.items.size + 1)
+  longer = Request { ..request, items: request.items[..at] + [added] + request.items[at..] }
+  ranking = request.real_ranking() catch EqualEnds(_) { return }
+  other = longer.real_ranking()
+  expect other.ends() == ranking.ends()
+  check_alike(ranking, other, item => if item < at { item } else { item + 1 })
 }

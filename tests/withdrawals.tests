@@ -1,8 +1,12 @@
-import rankdial { Ends, OutsideRange, Ranking, RuledOut, ScalesTooLong, UnknownItem, Weight }
+import rankdial { Ends, EqualEnds, OutsideRange, Ranking, RuledOut, UnknownItem, Weight }
+import ./comparisons { check_alike, check_answers, check_withdrawals }
 import ./helpers {
   PairScorer, Scorer, check_four_offers, check_scored_once, crossings, ends, higher, leaders, lower,
   marks, offers, only_withdrawn, ranked, top,
 }
+import ./inputs { Request, SmallScale, SmallScore, Twelfths, indexes, withdraw_each }
+import ./model { Fraction }
+import ./scales_model { Answers, Marked }
 
 fn on_stated_scales() -> Ranking {
   ranked(offers, :stated(worst: 1500000, best: 1000000), :stated(worst: 40, best: 90))
@@ -100,39 +104,6 @@ test "withdrawing the item at a fitted end moves that end, and can reorder the o
   expect ranking.withdraw(1).withdraw(2).withdraw(3).ends() is (none, none)
 }
 
-test "a withdrawal is refused if the new marks are over the limit" {
-  long = 1 << 32
-  original = ranked([(0, 0), (long, long - 1), (long, long), (1, 1)], higher, higher)
-  expect original.withdraw(1).withdraw(2).order_at(Weight.one()) == [3, 0]
-  expect original.withdraw(2) fails ScalesTooLong {
-    first: some(Ends { worst: 0, best: 4294967296 }),
-    second: some(Ends { worst: 0, best: 4294967295 }),
-  }
-}
-
-fn with_two_outliers() -> Ranking {
-  ranked([(0, 0), (1, 2), (5000000000, 4999999999), (4999999999, 5000000000)], lower, higher)
-}
-
-test "two offers that are each refused alone can be withdrawn together" {
-  original = with_two_outliers()
-  expect original.withdraw(3) fails ScalesTooLong { .. }
-  expect original.withdraw(2) fails ScalesTooLong {
-    first: some(Ends { worst: 4999999999, best: 0 }),
-    second: some(Ends { worst: 0, best: 5000000000 }),
-  }
-
-  ranking = original.withdraw_all([2, 3])
-  expect ends(ranking) == "1 to 0, 0 to 2"
-  expect leaders(ranking) == ["0 [0, 1/2]", "1 (1/2, 1]"]
-}
-
-test "the first unknown index in a list is refused, before the limit is checked" {
-  original = with_two_outliers()
-  expect original.withdraw_all([2, 9, -1]) fails UnknownItem { index: 9, item_count: 4 }
-  expect original.withdraw_all([2, -1, 9]) fails UnknownItem { index: -1, item_count: 4 }
-}
-
 test "withdrawing an empty list changes no answer" {
   original = ranked(offers, lower, higher)
   ranking = original.withdraw_all([])
@@ -162,8 +133,7 @@ test "a list may be in any order, repeat an index, and name items that are ruled
 
 test "a withdrawal keeps a range of one weight" {
   half = Weight(1, 2)
-  original =
-    rankdial.rank_on_scales(offers, item => item.0, lower, item => item.1, higher, half, half)
+  original = ranked(offers, lower, higher, half, half)
   expect "{original.crossings()}" == "[at 1/2, place 1: [0, 3, 2] becomes [2, 3, 0]]"
   expect top(original, 2) == ["[1/2, 1/2]", "[1/2, 1/2]", "", ""]
 
@@ -195,4 +165,68 @@ test "once the only item is withdrawn, a stated scale keeps its ends and a fitte
 
   (first, second) = original.withdraw(0).ends()
   expect first == Ends { worst: 0, best: 10 } and second is none
+}
+
+test "withdrawals on scales match the model" (
+  pairs: [(SmallScore, SmallScore)],
+  first: SmallScale,
+  second: SmallScale,
+  a: Twelfths,
+  b: Twelfths,
+  picks: [u8],
+) {
+  (from, to) = inputs.range_of(a, b)
+  request = Request { ..inputs.small_request(pairs, first, second), from, to }
+  check_withdrawals(request, indexes(picks, request.items.size))
+}
+
+test "withdrawals without scales match the model" (
+  pairs: [(SmallScore, SmallScore)],
+  a: Twelfths,
+  b: Twelfths,
+  picks: [u8],
+) {
+  (items, (from, to)) = (inputs.few_scores(pairs), inputs.range_of(a, b))
+  withdrawn = indexes(picks, items.size)
+  var ruled_out = List<RuledOut>(), remaining = List<Marked>()
+  for item, scores in items {
+    if withdrawn.has(item) {
+      ruled_out.push(only_withdrawn(item))
+    } else {
+      remaining.push(Marked {
+        item,
+        first: Fraction { numerator: scores.first, denominator: 1 },
+        second: Fraction { numerator: scores.second, denominator: 1 },
+      })
+    }
+  }
+
+  expected = Answers { ends: (none, none), ruled_out, marked: remaining, denominator: 1 }
+  original = inputs.real_ranking(items, from, to)
+  for ranking in [withdraw_each(original, withdrawn), original.withdraw_all(withdrawn)] {
+    check_answers(ranking, expected, from, to)
+  }
+}
+
+test "withdrawing the same items in another order, again, or at once changes no answer" (
+  pairs: [(SmallScore, SmallScore)],
+  first: SmallScale,
+  second: SmallScale,
+  picks: [u8],
+) {
+  request = inputs.small_request(pairs, first, second)
+  withdrawn = indexes(picks, request.items.size)
+  on_scales = request.real_ranking() catch EqualEnds(_) { return }
+  for original in [on_scales, inputs.real_ranking(request.items)] {
+    ranking = withdraw_each(original, withdrawn)
+    mixed = withdrawn.reversed() + withdrawn
+    for other in [
+      withdraw_each(original, mixed),
+      original.withdraw_all(mixed),
+      ranking.withdraw_all(mixed),
+    ] {
+      expect other.ends() == ranking.ends() and other.ruled_out() == ranking.ruled_out()
+      check_alike(ranking, other, item => item)
+    }
+  }
 }
