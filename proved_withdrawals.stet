@@ -12,11 +12,7 @@ fn withdraw_items(edit ranking: Ranking, items: [Int], pace: Pace) {
     return
   }
 
-  for at, item in items {
-    invariant is_after(ranking, start, items[..at])
-
-    ranking = ranking.withdraw(item)
-  }
+  for item in items { ranking = ranking.withdraw(item) }
 }
 
 spec fn is_after(ranking: Ranking, start: Ranking, withdrawn: [Int]) -> Bool {

@@ -9,6 +9,7 @@ pub fn gcd(a: u64, b: u64) -> u64 {
 
   var divisor = b, rest = a % b
   while rest > 0 {
+    // Each step of Euclid's algorithm keeps the common divisors.
     invariant divisor > 0 and have_same_divisors(a, b, divisor, rest)
     decreases rest
 

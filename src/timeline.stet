@@ -61,7 +61,6 @@ pub fn Timeline.after(self, withdrawal: Withdrawal) -> Timeline {
   spec remaining = remaining_after(@blended, withdrawal.items)
   claim result.blended == remaining and identical(result.from, @from) and identical(result.to, @to)
 
-  proof permutation_filter(@first_order, @blended, entry => not withdrawal.items.has(entry.index))
   sort_and_sweep(proof_only(remaining), withdrawal.remaining(@first_order), @from, @to)
 }
 

@@ -96,7 +96,6 @@ pub fn ranges_by_item(stays: [Stay], item_count: Size) -> List<List<Range>> {
 
   var ranges = List.filled(item_count, List<Range>())
   for at, stay in stays {
-    invariant ranges.size == item_count
     invariant every item in 0..ranges.size {
       identical(ranges[item][..], ranges_of(stays[..at], item))
     }

@@ -12,7 +12,3 @@ proof fn fewer_marks_keep_denominator(n: Int, ends: (Ends?, Ends?), all: [Entry]
   require is_least_common_denominator(n, ends, all), every entry in fewer { all.has(entry) }
   claim is_common_denominator(n, ends, fewer)
 }
-
-pub proof fn marking_is_within_limit(marking: Marking, refusal: ScalesTooLong) {
-  claim not refusal.is_right_for(marking.remaining, marking.scales)
-}

@@ -20,5 +20,4 @@ pub proof fn ranking_is_within_limit(ranking: Ranking, withdrawn: [Int], refusal
   }
 
   screenings.screenings_agree(ranking.scored(), ranking.scales(), ranking.withdrawn(), withdrawn)
-  if ranking.marking is some(marking) { markings.marking_is_within_limit(marking, refusal) }
 }

@@ -26,9 +26,11 @@ proof fn steps_keep_mark(ends: Ends, score: Int, gained: Int, step: Int, denomin
   require divides(step, gained), divides(step, span(ends)), divides(span(ends) / step, denominator)
   claim is_mark(gained / step * (denominator / (span(ends) / step)), denominator, ends, score)
 
-  // The fraction is reduced by one factor, and then expanded by another.
+  // The fraction is reduced by one factor.
   count = span(ends) / step
   mark_is_in_proportion(ends, score, gained / step, count, step)
+
+  // It's then expanded by another.
   mark_is_in_proportion(ends, score, gained / step, count, denominator / count)
 }
 
